@@ -1,0 +1,43 @@
+// The squares of a garden, and the ways from one to the next.
+
+pub const width = 11
+pub const height = 7
+pub const square_count = width * height
+
+// Squares are numbered in reading order, from the north-west corner.
+pub type Square = Int where 0 <= it < square_count
+
+pub table Direction | east_step: Int | south_step: Int {
+  north             | 0              | -1
+  east              | 1              | 0
+  south             | 0              | 1
+  west              | -1             | 0
+}
+
+// Two squares touch if they share a side. Sharing a corner isn't enough.
+pub spec fn touches(a: Int, b: Int) -> Bool {
+  (a % width - b % width).abs() + (a / width - b / width).abs() == 1
+}
+
+// Returns none at the garden's wall.
+pub fn neighbor(square: Square, direction: Direction) -> Square? {
+  claim if result is some(next) { touches(square, next) }
+
+  column = square % width + direction.east_step
+  row = square / width + direction.south_step
+  if 0 <= column < width and 0 <= row < height { row * width + column } else { none }
+}
+
+// Returns none unless the squares touch.
+pub fn direction_to(from: Square, to: Square) -> Direction? {
+  Direction.all.first_where(direction => neighbor(from, direction) == to)
+}
+
+// The name that the packet's margins give a square, such as "c4".
+pub fn name(square: Square) -> Text { "{Char(u8('a' + square % width))}{square / width + 1}" }
+
+expect neighbor(0, :east) == 1 and neighbor(0, :south) == 11
+expect neighbor(0, :north) is none and neighbor(11, :west) is none
+expect neighbor(10, :east) is none and neighbor(76, :south) is none
+expect direction_to(12, 1) == :north and direction_to(10, 11) is none
+expect name(0) == "a1" and name(76) == "k7"
