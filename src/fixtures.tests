@@ -1,0 +1,16 @@
+// Helpers that several test files share.
+import ./board
+import ./layout
+import ./night { Night }
+
+// Starts a night on the north-west part of a plan. The rest of the garden is stone.
+pub fn night_in(corner: Str) -> Night {
+  var rows = corner.lines().map(row => row.pad_end(board.width, '#'))
+  rows.grow_to(board.height, "#".repeat(board.width))
+  Night.new(layout.parse(rows.join("\n")))
+}
+
+// Starts a night in a garden of bare soil, with the lamb at a1.
+pub fn night_in_the_open() -> Night { night_in("@..........\n" + "...........\n".repeat(6)) }
+
+pub fn square(name: Str) -> board.Square { (name[1] - '1') * board.width + (name[0] - 'a') }
