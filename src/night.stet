@@ -6,6 +6,11 @@ import ./layout { Ground, Layout }
 // The lamb's whole length, in stitches. One stitch covers one square.
 pub const fleece = 24
 
+// The lamb and Frost each move this many times between midnight and dawn.
+pub const turns_in_a_night = 12
+
+pub type Turns = Int where 0 <= it <= turns_in_a_night
+pub type Player = lamb | frost
 pub type Stitches = Int where 1 <= it <= fleece
 pub type Distance = Int where it >= 1
 
@@ -22,7 +27,9 @@ pub type Night {
   pub readonly frost: [Bool; square_count],
   pub readonly strand: List<Square>,  // The peg is first. The last is where the lamb stands.
   pub readonly stitches: Stitches,    // These are still on the lamb.
-} where strand.size >= 1
+  pub readonly turns_left: Turns,     // A turn ends when Frost has moved.
+  pub readonly to_move: Player,
+} where strand.size >= 1 and (turns_left > 0 or to_move is :lamb)
   // Wool on the lamb and wool on the ground always add up to the same length.
   claim @stitches + (@strand.size - 1) == fleece
   // The strand is unbroken, and never crosses itself.
@@ -34,11 +41,19 @@ pub type Night {
   claim every square in @strand { @ground[square] is :soil and not @frost[square] }
 
 pub fn Night.new(layout: Layout) -> Night {
-  Night { ground: layout.ground, frost: layout.frost, strand: [layout.peg], stitches: fleece }
+  Night {
+    ground: layout.ground,
+    frost: layout.frost,
+    strand: [layout.peg],
+    stitches: fleece,
+    turns_left: turns_in_a_night,
+    to_move: :lamb,
+  }
 }
 
 pub fn Night.lamb(self) -> Square { @strand[@strand.size - 1] }
 pub fn Night.wool_on_ground(self) -> Int { @strand.size - 1 }
+pub fn Night.is_dawn(self) -> Bool { @turns_left == 0 }
 
 // The most squares that a lamb of this size can cover in a turn.
 pub table dash(stitches: Stitches) -> Distance {
@@ -64,7 +79,12 @@ spec fn extends(before: [Square], after: [Square], direction: Direction, distanc
 
 // Returns the night after the lamb's move. A move is made in full or refused.
 pub fn Night.after_move(self, move: Move) -> Night {
+  require @to_move is :lamb and not @is_dawn()
   claim if succeeds { result.frost == @frost and result.ground == @ground }
+  claim if succeeds {
+    result.to_move is :frost and result.turns_left == @turns_left
+  }
+
   claim if succeeds and move is :run(direction, distance) {
     distance <= dash(@stitches) and extends(@strand, result.strand, direction, distance)
   }
@@ -95,6 +115,7 @@ pub fn Night.after_move(self, move: Move) -> Night {
     :wait => {}
   }
 
+  next.to_move = :frost
   next
 }
 
@@ -113,4 +134,95 @@ fn Night.obstacle_at(self, square: Square) -> Obstacle? {
     :seedling(_) => :seedling
     :soil => if @strand.has(square) { :wool } else { none }
   }
+}
+
+// Frost's rule, as it's printed: it spreads to a square that touches frost, but never onto a stone,
+// wool or the lamb.
+pub spec fn may_spread_to(night: Night, square: Square) -> Bool {
+  not night.frost[square]
+    and night.ground[square] is not :stone
+    and not night.strand.has(square)
+    and any from in 0..square_count { night.frost[from] and touches(from, square) }
+}
+
+// Frost has to spread if it can.
+pub spec fn is_lawful(night: Night, choice: Square?) -> Bool {
+  if choice is some(square) { return may_spread_to(night, square) }
+  every square in 0..square_count { not may_spread_to(night, square) }
+}
+
+fn Night.can_frost_take(self, square: Square) -> Bool {
+  claim result == may_spread_to(self, square)
+
+  not @frost[square]
+    and @ground[square] is not :stone
+    and Direction.all.any(
+      direction => board.neighbor(square, direction) is some(from) and @frost[from]
+    )
+    and not @strand.has(square)
+}
+
+// Lists the squares that Frost may spread to.
+pub fn Night.frost_choices(self) -> List<Square> {
+  claim every square in 0..square_count { result.has(square) == may_spread_to(self, square) }
+
+  var choices = List<Square>()
+  for square in 0..square_count {
+    if @can_frost_take(square) { choices.push(square) }
+  }
+
+  choices
+}
+
+// Returns the night after Frost's move. Its choice is none only if it has nowhere to go.
+pub fn Night.after_spread(self, choice: Square?) -> Night {
+  require @to_move is :frost
+  proved require is_lawful(self, choice)
+  claim every square in 0..square_count {
+    result.frost[square] == (@frost[square] or choice == square)
+  }
+
+  claim result.strand == @strand and result.ground == @ground
+  claim result.to_move is :lamb and result.turns_left == @turns_left - 1
+
+  var next = self
+  if choice is some(square) { next.frost[square] = true }
+  next.to_move = :lamb
+  next.turns_left -= 1
+  next
+}
+
+// Counts the seedlings that are frozen, or those that aren't.
+fn Night.count_seedlings(self, is_frozen: Bool) -> Size {
+  claim result == seedling_count(self, is_frozen, square_count)
+
+  var count = 0
+  for square in 0..square_count {
+    invariant count == seedling_count(self, is_frozen, square) and 0 <= count <= square
+
+    if @ground[square] is :seedling(_) and @frost[square] == is_frozen { count += 1 }
+  }
+
+  count
+}
+
+spec fn seedling_count(night: Night, is_frozen: Bool, squares: Int) -> Int {
+  if not 0 < squares <= square_count { return 0 }
+  last = squares - 1
+  is_counted = night.ground[last] is :seedling(_) and night.frost[last] == is_frozen
+  seedling_count(night, is_frozen, last) + if is_counted { 1 } else { 0 }
+}
+
+pub fn Night.survivors(self) -> Size { @count_seedlings(is_frozen: false) }
+pub fn Night.casualties(self) -> Size { @count_seedlings(is_frozen: true) }
+pub fn Night.seedlings(self) -> Int { @survivors() + @casualties() }
+pub fn Night.survivors_needed(self) -> Int { @seedlings() / 2 + 1 }
+
+pub fn Night.is_won(self) -> Bool {
+  // It's won when it's dawn, and more seedlings are alive than frozen.
+  spec alive = seedling_count(self, false, square_count)
+  spec frozen = seedling_count(self, true, square_count)
+  claim result == (@turns_left == 0 and alive > frozen)
+
+  @is_dawn() and @survivors() >= @survivors_needed()
 }

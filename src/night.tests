@@ -1,8 +1,13 @@
 import ./fixtures { night_in, night_in_the_open, square }
 
+// Frost answers each move with the first square that it may take.
 fn Night.after_moves(self, moves: [Move]) -> Night {
   var night = self
-  for move in moves { night = night.after_move(move) }
+  for move in moves {
+    moved = night.after_move(move)
+    night = moved.after_spread(moved.frost_choices().first())
+  }
+
   night
 }
 
@@ -36,7 +41,7 @@ test "the lamb only runs on bare soil" {
   expect night.after_move(:run(:west, 2)) fails :blocked(:frost)
   expect night.after_move(:run(:east, 2)) fails :blocked(:seedling)
   expect night_in_the_open().after_move(:run(:north, 1)) fails :blocked(:wall)
-  curled = night.after_moves([:run(:east, 1), :run(:south, 1), :run(:west, 1)])
+  curled = night_in_the_open().after_moves([:run(:east, 1), :run(:south, 1), :run(:west, 1)])
   expect curled.after_move(:run(:north, 1)) fails :blocked(:wool)
 }
 
@@ -49,8 +54,30 @@ test "the last stitch can't be spent" {
     :run(:north, 5),
   ])
   expect night.after_move(:run(:west, 5)) fails :blocked(:last_stitch)
-  last = night.after_move(:run(:west, 4))
+  last = night.after_moves([:run(:west, 4)])
   expect last.stitches == 1
   expect last.after_move(:run(:north, 1)) fails :blocked(:last_stitch)
   expect last.after_move(:knit(6)).stitches == 7
+}
+
+fn Night.choice_names(self) -> Text { @frost_choices().map(at => board.name(at)).join(" ") }
+
+test "Frost spreads by sides, onto soil and seedlings but not stones, wool or the lamb" {
+  night = night_in(".#.\nP*.\n.@.")
+  expect night.choice_names() == "a2 c2"
+  expect night.after_move(:run(:east, 1)).choice_names() == "a2 c2"
+}
+
+test "knitting uncovers a square" {
+  night = night_in("#*#\n@..").after_moves([:run(:east, 2)])
+  expect night.choice_names() == ""
+  expect night.after_move(:knit(1)).choice_names() == ""
+  expect night.after_move(:knit(2)).choice_names() == "b2"
+}
+
+test "the night is won at dawn, if most of the seedlings are alive" {
+  waits = List.filled(turns_in_a_night, Move.wait)
+  expect night_in("*P#BD@").after_moves(waits).is_won()
+  expect not night_in("*P#BD@").after_moves(waits[1..]).is_won()
+  expect not night_in("*PR#BD@").after_moves(waits).is_won()  // Half isn't most.
 }
