@@ -1,7 +1,7 @@
 // Helpers that several test files share.
 import ./board
 import ./layout
-import ./night { Night }
+import ./night { Move, Night }
 
 // Starts a night on the north-west part of a plan. The rest of the garden is stone.
 pub fn night_in(corner: Str) -> Night {
@@ -14,3 +14,14 @@ pub fn night_in(corner: Str) -> Night {
 pub fn night_in_the_open() -> Night { night_in("@..........\n" + "...........\n".repeat(6)) }
 
 pub fn square(name: Str) -> board.Square { (name[1] - '1') * board.width + (name[0] - 'a') }
+
+// Frost answers each move with the first square that it may take.
+pub fn night_after(start: Night, moves: [Move]) -> Night {
+  var night = start
+  for move in moves {
+    moved = night.after_move(move)
+    night = moved.after_spread(moved.frost_choices().first())
+  }
+
+  night
+}

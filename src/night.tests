@@ -1,16 +1,6 @@
 import ./fixtures { night_in, night_in_the_open, square }
 
-// Frost answers each move with the first square that it may take.
-fn Night.after_moves(self, moves: [Move]) -> Night {
-  var night = self
-  for move in moves {
-    moved = night.after_move(move)
-    night = moved.after_spread(moved.frost_choices().first())
-  }
-
-  night
-}
-
+fn Night.after_moves(self, moves: [Move]) -> Night { fixtures.night_after(self, moves) }
 fn Night.strand_names(self) -> Text { @strand.map(at => board.name(at)).join(" ") }
 
 test "a run leaves a stitch on every square" {

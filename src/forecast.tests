@@ -1,0 +1,19 @@
+import ./fixtures { night_after, night_in, square }
+
+test "the forecast counts spreads, round stones and wool" {
+  forecast = of(night_in("*#P\n.@.\n..."))
+  expect forecast[square("a1")] == 0
+  expect forecast[square("a2")] == 1
+  expect forecast[square("c1")] == 6
+  expect forecast[square("b1")] is none and forecast[square("b2")] is none
+}
+
+test "a loop shelters a seedling, since Frost can't cut a corner, until it's knitted back" {
+  start = night_in("..@........\n..P........\n..........*")
+  expect of(night_after(start, [:run(:west, 1), :run(:south, 2), :run(:east, 1)]))[square("c2")]
+    is not none
+
+  looped = night_after(start, [:run(:west, 1), :run(:south, 2), :run(:east, 2), :run(:north, 1)])
+  expect of(looped)[square("c2")] is none
+  expect of(looped.after_move(:knit(1)))[square("c2")] is not none
+}
