@@ -1,7 +1,7 @@
 // Helpers that several test files share.
 import ./board
 import ./layout
-import ./night { Move, Night }
+import ./night as rules { Move, Night }
 
 // Starts a night on the north-west part of a plan. The rest of the garden is stone.
 pub fn night_in(corner: Str) -> Night {
@@ -21,6 +21,23 @@ pub fn night_after(start: Night, moves: [Move]) -> Night {
   for move in moves {
     moved = night.after_move(move)
     night = moved.after_spread(moved.frost_choices().first())
+  }
+
+  night
+}
+
+// Plays a night in a mixed garden. Each pair of numbers picks the lamb's move and Frost's answer.
+pub fn night_from_picks(picks: [(u8, u8)]) -> Night {
+  var night = night_in(
+    "*.........*\n...#...B...\n.P.........\n.....@..#..\n..D........\n.......R...\n....*......"
+  )
+  for (lambs_pick, frosts_pick) in picks.first_items(rules.turns_in_a_night - 1) {
+    moves = night.lamb_moves()
+    moved = night.after_move(moves[Int(lambs_pick) % moves.size])
+    choices = moved.frost_choices()
+    night = moved.after_spread(
+      if choices.is_empty() { none } else { choices[Int(frosts_pick) % choices.size] }
+    )
   }
 
   night

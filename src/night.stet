@@ -136,6 +136,31 @@ fn Night.obstacle_at(self, square: Square) -> Obstacle? {
   }
 }
 
+// The farthest that the lamb can run this way in one turn, which may be 0.
+pub fn Night.longest_run(self, direction: Direction) -> Int {
+  var at = @lamb(), distance = 0
+  while distance < min(dash(@stitches), @stitches - 1) {
+    at = board.neighbor(at, direction) else break
+    if @obstacle_at(at) is not none { break }
+    distance += 1
+  }
+
+  distance
+}
+
+pub fn Night.longest_knit(self) -> Int { min(dash(@stitches), @wool_on_ground()) }
+
+// Lists every move that the lamb may make.
+pub fn Night.lamb_moves(self) -> List<Move> {
+  var moves: List<Move> = [:wait]
+  for direction in Direction.all {
+    for distance in 1..=@longest_run(direction) { moves.push(:run(direction, distance)) }
+  }
+
+  for distance in 1..=@longest_knit() { moves.push(:knit(distance)) }
+  moves
+}
+
 // Frost's rule, as it's printed: it spreads to a square that touches frost, but never onto a stone,
 // wool or the lamb.
 pub spec fn may_spread_to(night: Night, square: Square) -> Bool {

@@ -71,3 +71,23 @@ test "the night is won at dawn, if most of the seedlings are alive" {
   expect not night_in("*P#BD@").after_moves(waits[1..]).is_won()
   expect not night_in("*PR#BD@").after_moves(waits).is_won()  // Half isn't most.
 }
+
+test "the listed moves are exactly those that are allowed" (picks: List<(u8, u8)>) {
+  night = fixtures.night_from_picks(picks)
+  var moves: List<Move> = [:wait]
+  for distance in 1..=7 {
+    moves.push(:knit(distance))
+    for direction in Direction.all { moves.push(:run(direction, distance)) }
+  }
+
+  for move in moves {
+    is_allowed = {
+      _ = night.after_move(move)
+      true
+    } catch _ {
+      false
+    }
+
+    expect night.lamb_moves().has(move) == is_allowed
+  }
+}
