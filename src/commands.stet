@@ -1,0 +1,60 @@
+// What the player types, and the move that it asks for.
+import ./board { Direction }
+import ./night { Distance, Move, Night }
+
+// A move as it's typed. With no distance, the lamb goes as far as it can.
+pub type Order = go(Direction, Distance?) | knit(Distance?) | wait
+
+pub type Command = order(Order) | sleep | look | help | quit
+
+// Returns none for a line that isn't a command. A number may follow its word with no space.
+pub fn parse(line: Str) -> Command? {
+  typed = line.trim().lower_ascii()
+  digits_at = typed.bytes.find_where(byte => byte.is_digit()) else typed.size
+  word = typed[..digits_at].trim()
+  digits = typed[digits_at..]
+  number: Distance? = if digits.is_empty() { none } else { try Distance.of(try digits.to_int()) }
+  match (word, number) {
+    ("n" | "north" | "up", _) => :order(:go(:north, number))
+    ("e" | "east" | "right", _) => :order(:go(:east, number))
+    ("s" | "south" | "down", _) => :order(:go(:south, number))
+    ("w" | "west" | "left", _) => :order(:go(:west, number))
+    ("k" | "knit" | "back", _) => :order(:knit(number))
+    ("z" | "wait", none) => :order(:wait)
+    ("sleep", none) => :sleep
+    ("look", none) => :look
+    ("?" | "help" | "rules", none) => :help
+    ("q" | "quit", none) => :quit
+    else => none
+  }
+}
+
+// An order that can't be obeyed still gives a move, so that the rules can say why they refuse it.
+pub fn Order.to_move(self, night: Night) -> Move {
+  match self {
+    :wait => :wait
+    :knit(distance) => :knit(distance else max(night.longest_knit(), 1))
+    :go(direction, some(distance)) => {
+      if distance <= wool_behind(night, direction) {
+        :knit(distance)
+      } else {
+        :run(direction, distance)
+      }
+    }
+    :go(direction, none) => {
+      behind = min(wool_behind(night, direction), night.longest_knit())
+      if behind > 0 { :knit(behind) } else { :run(direction, max(night.longest_run(direction), 1)) }
+    }
+  }
+}
+
+// How many squares the lamb could retrace by heading this way, before the strand turns a corner.
+fn wool_behind(night: Night, direction: Direction) -> Int {
+  var distance = 0
+  for at in reverse 1..night.strand.size {
+    if board.neighbor(night.strand[at], direction) != night.strand[at - 1] { break }
+    distance += 1
+  }
+
+  distance
+}

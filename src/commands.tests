@@ -1,0 +1,34 @@
+import ./fixtures { night_after, night_in, night_in_the_open }
+
+expect parse("n") == :order(:go(:north, none))
+expect parse("  East 2 ") == :order(:go(:east, 2))
+expect parse("w3") == :order(:go(:west, 3))
+expect parse("knit") == :order(:knit(none))
+expect parse("wait") == :order(:wait)
+
+test "nonsense isn't a command" {
+  expect parse(
+    each("", "3", "n 0", "n -1", "n 2 3", "n2x", "wait 2", "é1", "n 99999999999999999999")
+  ) is none
+}
+
+test "no line makes the parser panic" (line: Text) { _ = parse(line) }
+
+fn move_for(line: Str, night: Night) -> Move {
+  some(:order(order)) = parse(line) else panic("not an order")
+  order.to_move(night)
+}
+
+test "a bare direction runs as far as the lamb can" {
+  expect move_for("e", night_in_the_open()) == :run(:east, 3)
+  expect move_for("e", night_in("@..P")) == :run(:east, 2)
+  expect move_for("e", night_in("@P")) == :run(:east, 1)  // The rules refuse this.
+}
+
+test "heading back along the strand knits it, as far as the corner" {
+  night = night_after(night_in_the_open(), [:run(:south, 2), :run(:east, 2)])
+  expect move_for("w", night) == :knit(2)
+  expect move_for("w 1", night) == :knit(1)
+  expect night.after_move(move_for("w 3", night)) fails :blocked(:wool)
+  expect move_for("knit", night) == :knit(3)
+}
