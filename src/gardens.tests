@@ -1,0 +1,72 @@
+import ./board
+import ./commands
+import ./frost
+
+// Plays the orders against the real Frost, and then waits for dawn.
+fn play(garden: Garden, orders: Str) -> Night {
+  words = orders.words().list()
+  var night = garden.at_midnight()
+  while not night.is_dawn() {
+    word = words.get(12 - night.turns_left) else "wait"
+    some(:order(order)) = commands.parse(word) else panic("not an order")
+    moved = night.after_move(order.to_move(night))
+    night = moved.after_spread(frost.decide(moved).choice)
+  }
+
+  night
+}
+
+test "the almanac's way beats Frost in every garden" {
+  set_time_limit(120s)
+  garden = each(Garden.all)
+  expect play(garden, garden.almanac).is_won()
+}
+
+test "no garden is won by sleeping through the night" {
+  set_time_limit(120s)
+  expect not play(each(Garden.all), "").is_won()
+}
+
+// This model uses none of the game's rules. Its frost spreads in every direction at once, each
+// turn, so it covers every square that any Frost could have taken by then.
+fn blizzard(edit plan: List<List<u8>>, wool: [(Int, Int)]) {
+  before = copy plan
+  for y, edit row in plan {
+    for x, edit mark in row {
+      sides = [(x - 1, y), (x + 1, y), (x, y - 1), (x, y + 1)]
+      is_beside_frost =
+        sides.any(((x2, y2)) => before.get(y2) is some(other) and other.get(x2) == '*')
+      if is_beside_frost and mark != '#' and not wool.has((x, y)) { mark = '*' }
+    }
+  }
+}
+
+fn letters_in(plan: [List<u8>]) -> Int { plan.sum(row => row.count(mark => mark.is_letter())) }
+
+test "the almanac's way wins whatever Frost does" {
+  garden = each(Garden.all)
+  var plan = garden.plan().lines().map(row => copy row.bytes)
+  seedlings = letters_in(plan)
+
+  // The lamb's moves come from a night with no frost, and the blizzard must never be in their way.
+  var calm = Night.new(layout.parse(garden.plan().replace("*", ".")))
+  words = garden.almanac.words().list()
+  for turn in 0..12 {
+    word = words.get(turn) else "z"
+    expect word == "z" or word[word.size - 1].is_digit()  // So frost can't change what it means.
+    some(:order(order)) = commands.parse(word) else panic("not an order")
+    calm = calm.after_move(order.to_move(calm)).after_spread(none)
+    wool = calm.strand.map(square => (square % board.width, square / board.width))
+    expect wool.all(((x, y)) => plan[y][x] != '*')
+    blizzard(edit plan, wool)
+  }
+
+  expect 2 * letters_in(plan) > seedlings
+}
+
+test "no garden has two seedlings with the same letter" {
+  letters = each(Garden.all).plan().bytes.filter(mark => mark.is_letter())
+  expect Set.of(letters).size == letters.size
+}
+
+expect Garden.from_number(1) == :nursery_row and Garden.from_number(7) is none
