@@ -16,6 +16,8 @@ pub table Plant | letter: u8 {
   tomato        | 'T'
 }
 
+pub fn Plant.title(self) -> Text { @name[..1].upper_ascii() + @name[1..] }
+
 pub fn Plant.from_letter(letter: u8) -> Plant? {
   Plant.all.first_where(plant => plant.letter == letter)
 }
