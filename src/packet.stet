@@ -17,14 +17,10 @@ pub fn draw(garden: Garden, night: Night, newest_frost: Square?) -> List<Text> {
     garden.blurb,
   ]
   lines.append(sowing_plan(night, spreads, newest_frost))
-  lines.push(heading("CONTENTS", "save {night.survivors_needed()} of {night.seedlings()}"))
+  goal = "save {night.survivors_needed()} of {night.seedlings()}"
+  lines.push(paper.heading("CONTENTS", goal, width))
   lines.append(contents(night, spreads))
-  lines.push(
-    heading(
-      "SEASON",
-      if night.is_dawn() { "dawn" } else { "{night.turns_left.with_noun("turn", "turns")} left" },
-    )
-  )
+  lines.push(paper.heading("SEASON", "{night.turns_left.with_noun("turn", "turns")} left", width))
   lines.push(season(night))
 
   var rows = paper.frame(lines, width)
@@ -33,10 +29,6 @@ pub fn draw(garden: Garden, night: Night, newest_frost: Square?) -> List<Text> {
   }
 
   rows
-}
-
-fn heading(title: Str, note: Str) -> Text {
-  "{title} {"╌".repeat(width - title.size - note.size - 2)} {note}"
 }
 
 fn sowing_plan(night: Night, spreads: Forecast, newest_frost: Square?) -> List<Text> {

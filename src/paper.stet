@@ -1,4 +1,5 @@
 // Lays out text. Every character that the game prints is one column wide.
+import unicode/wrapping
 
 pub fn pad(text: Str, width: Int) -> Text {
   require text.char_count() <= width
@@ -11,6 +12,22 @@ pub fn justify(left: Str, right: Str, width: Int) -> Text {
   pad(left, width - right.char_count()) + right
 }
 
+// A ruled line, with a title at one end and a note at the other.
+pub fn heading(title: Str, note: Str, width: Int) -> Text {
+  "{title} {"╌".repeat(width - title.char_count() - note.char_count() - 2)} {note}"
+}
+
+// Wraps the text in a column to the right of its label.
+pub fn paragraph(label: Str, text: Str, width: Int) -> List<Text> {
+  indent = label.char_count()
+  var lines = wrapping.at_spaces(text, F64(width - indent), word => F64(word.char_count()))
+  for index, edit line in lines {
+    line.insert(0, pad(if index == 0 { label } else { "" }, indent))
+  }
+
+  lines
+}
+
 // Draws the edge of a packet round lines of at most this width.
 pub fn frame(lines: [Text], width: Int) -> List<Text> {
   edge = "─".repeat(width + 2)
@@ -21,3 +38,4 @@ pub fn frame(lines: [Text], width: Int) -> List<Text> {
 }
 
 expect frame([justify("é", "b", 4)], 4) == ["╭──────╮", "│ é  b │", "╰──────╯"]
+expect paragraph("1. ", "sow in rows", 9) == ["1. sow in", "   rows"]

@@ -27,6 +27,12 @@ pub fn lost_parts(stitches: Stitches) -> List<Part> {
   lost
 }
 
+// Returns the part that's begun to unravel but isn't gone, if there is one.
+pub fn fraying_part(stitches: Stitches) -> Part? {
+  lost = lost_parts(stitches)
+  if lost.sum(part => part.length) < fleece - stitches { Part.all[lost.size] } else { none }
+}
+
 // Beside each row of the picture is the stitch that each character goes with: `a` is the first to
 // be spent, `w` is the 23rd, and `x` is the last stitch, with the button eyes.
 const picture: List<(Text, Text)> = [
