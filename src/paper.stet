@@ -28,6 +28,14 @@ pub fn paragraph(label: Str, text: Str, width: Int) -> List<Text> {
   lines
 }
 
+// Joins phrases as in "a, b and c".
+pub fn in_words(phrases: [Text]) -> Text {
+  require not phrases.is_empty()
+
+  last = phrases.size - 1
+  if last == 0 { phrases[0] } else { "{phrases[..last].join(", ")} and {phrases[last]}" }
+}
+
 // Draws the edge of a packet round lines of at most this width.
 pub fn frame(lines: [Text], width: Int) -> List<Text> {
   edge = "─".repeat(width + 2)

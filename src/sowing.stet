@@ -20,7 +20,7 @@ pub fn instructions(garden: Garden, night: Night) -> List<Text> {
   if night.survivors() == 0 { lines.append(entry("Nothing", "The bed is very tidy.")) }
   if night.casualties() > 0 {
     names = plants_in(night, is_frozen: true).map(plant => "the {plant.name}")
-    lines.append(entry("Lost", "Frost took {in_words(names)}. Sow again in June."))
+    lines.append(entry("Lost", "Frost took {paper.in_words(names)}. Sow again in June."))
   }
 
   lines.append([
@@ -65,7 +65,7 @@ fn cost(stitches: Stitches) -> Text {
   if stitches == fleece { return "None. You kept every stitch." }
   var phrases = portrait.lost_parts(stitches).map(part => "{part.phrase}")
   if portrait.fraying_part(stitches) is some(part) { phrases.push("some of {part.phrase}") }
-  "Apply {in_words(phrases)}."
+  "Apply {paper.in_words(phrases)}."
 }
 
 table aftercare(stitches: Stitches) -> Str {
@@ -87,12 +87,4 @@ fn verdict(night: Night) -> Text {
   } else {
     "YOU WIN. Most of the seedlings saw the dawn."
   }
-}
-
-// Joins phrases as in "a, b and c".
-fn in_words(phrases: [Text]) -> Text {
-  require not phrases.is_empty()
-
-  last = phrases.size - 1
-  if last == 0 { phrases[0] } else { "{phrases[..last].join(", ")} and {phrases[last]}" }
 }

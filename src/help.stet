@@ -1,0 +1,24 @@
+// The printed rules.
+
+pub const rules = """
+  THE LAMB AND THE FROST
+  It is the last cold night of spring, and you are a lamb knitted from 24
+  stitches. Keep most of the seedlings unfrozen for 12 turns, until dawn.
+
+  YOU run in a straight line, leaving a stitch on every square. You can't cross
+  stones, seedlings, frost or wool, or spend your last stitch. You dash up to 3
+  squares, and 1 more for every 6 stitches you've spent. Go back along your wool
+  to knit it up again, uncovering whatever it sheltered.
+
+  FROST then takes one square that shares a side with any frost, if there is
+  one. It can't take a stone, wool or you, so a seedling that you loop is safe.
+  Walls and stones can be part of a loop. It looks three turns ahead.
+
+     @  you     o─╮ your wool    P  a seedling    ·  soil       *** frost
+    ▓▓▓ stone   (P) snug        *p* frozen        °  sheltered  >*< new frost
+
+    n e s w   run as far as you can     e 2     run just two squares
+    knit      go back along your wool   knit 2  go back just two
+    wait      let a turn pass           sleep   wait until dawn
+    look      see the garden            help    read this again, or quit
+  """
