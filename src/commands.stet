@@ -5,7 +5,17 @@ import ./night { Distance, Move, Night }
 // A move as it's typed. With no distance, the lamb goes as far as it can.
 pub type Order = go(Direction, Distance?) | knit(Distance?) | wait
 
-pub type Command = order(Order) | sleep | look | help | quit
+pub type Command =
+  | order(Order)
+  | sleep
+  | look
+  | help
+  | almanac
+  | again
+  | next
+  | list_gardens
+  | garden(Int)
+  | quit
 
 // Returns none for a line that isn't a command. A number may follow its word with no space.
 pub fn parse(line: Str) -> Command? {
@@ -24,6 +34,11 @@ pub fn parse(line: Str) -> Command? {
     ("sleep", none) => :sleep
     ("look", none) => :look
     ("?" | "help" | "rules", none) => :help
+    ("almanac", none) => :almanac
+    ("again", none) => :again
+    ("next", none) => :next
+    ("garden" | "gardens", none) => :list_gardens
+    ("garden", some(chosen)) => :garden(chosen)
     ("q" | "quit", none) => :quit
     else => none
   }

@@ -45,6 +45,18 @@ pub fn of(night: Night) -> Forecast {
   spreads
 }
 
+// Counts the seedlings that Frost can't reach, or can't reach before dawn.
+pub fn seedlings_out_of_reach(night: Night) -> Int {
+  spreads = of(night)
+  var count = 0
+  for square, ground in night.ground {
+    is_in_reach = spreads[square] is some(needed) and needed <= night.turns_left
+    if ground is :seedling(_) and not is_in_reach { count += 1 }
+  }
+
+  count
+}
+
 // Marks the squares that have no stone, wool or lamb.
 fn open_squares(night: Night) -> [Bool; square_count] {
   claim every at in 0..square_count {

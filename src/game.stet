@@ -1,13 +1,14 @@
 // A sitting at the game: it takes the lines that the player types, and returns the lines to print.
-import ./commands { Command, Order }
+import ./board { Square }
+import ./commands { Order }
+import ./forecast
 import ./frost
 import ./gardens { Garden }
 import ./help
 import ./narration
-import ./night { Move, Night }
+import ./night { Night }
 import ./packet
 import ./sowing
-import ./board { Square }
 
 pub type Reply = lines(List<Text>) | refused(Text) | goodbye
 
@@ -26,13 +27,26 @@ pub fn Game.respond(edit self, line: Str) -> Reply {
   command = commands.parse(line)
     else return :refused("That isn't something a lamb can do. Try n, e 2, knit, wait or help.")
   match command {
-    :order(_) | :sleep if @night.is_dawn() => :refused("The night is over.")
+    :order(_) | :sleep if @night.is_dawn() => :refused("The night is over. {@prompt()}")
     :order(order) => @obey(order)
     :sleep => @sleep()
     :look => :lines(@view([]))
     :help => :lines(rules())
+    :almanac => :lines(help.almanac(@garden))
+    :again => @visit(@garden.number())
+    :next => @visit(@garden.number() + 1)
+    :garden(number) => @visit(number)
+    :list_gardens => :lines(help.garden_list())
     :quit => :goodbye
   }
+}
+
+// Starts a new night, with the lamb whole again.
+fn Game.visit(edit self, number: Int) -> Reply {
+  garden = Garden.from_number(number)
+    else return :refused("There are only {Garden.all.size} gardens. Type gardens to see them.")
+  self = Game.new(garden)
+  :lines(@view([]))
 }
 
 fn rules() -> List<Text> { help.rules.lines().map(line => "{line}") }
@@ -84,5 +98,23 @@ fn Game.view(self, news: [Text]) -> List<Text> {
 }
 
 fn Game.prompt(self) -> Text {
-  if @night.is_dawn() { "Type quit." } else { "Which way? (n, e, s, w, knit, wait, help)" }
+  if @night.is_won() {
+    has_next = @garden.number() < Garden.all.size
+    return if has_next {
+      "Type next for another garden, again, or quit."
+    } else {
+      "That was the last garden. Type again, gardens or quit."
+    }
+  }
+
+  needed = @night.survivors_needed()
+  if @night.is_dawn() {
+    "Type again to try once more, almanac for a way to win, gardens, or quit."
+  } else if @night.survivors() < needed {
+    "Too many have frozen to win. Save what you can, or type again."
+  } else if forecast.seedlings_out_of_reach(@night) >= needed {
+    "Enough are out of Frost's reach. You can sleep, save more, or dare to knit."
+  } else {
+    "Which way? (n, e, s, w, knit, wait, help)"
+  }
 }

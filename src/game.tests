@@ -31,3 +31,20 @@ test "the printed rules give the real numbers" {
   spent = each(0..24)
   expect night.dash(24 - spent) == 3 + spent / 6
 }
+
+test "the player can move between gardens, and start again" {
+  var game = Game.new(:nursery_row)
+  expect game.say("gardens").contains("6  The Long Border")
+  expect game.say("next").contains("THE CROSS WALLS")
+  _ = game.say("n")
+  expect game.say("again").contains("12 turns left") and game.night.stitches == 24
+  expect game.say("garden 6").contains("THE LONG BORDER")
+  expect game.say(each("next", "garden 7")).starts_with("There are only 6 gardens.")
+}
+
+test "typing what the almanac prints wins the garden" {
+  var game = Game.new(each(Garden.all))
+  for word in game.say("almanac").lines()[1].split(',') { _ = game.say(word) }
+  expect game.say("look").contains("Enough are out of Frost's reach.")
+  expect game.say("sleep").contains("YOU WIN.")
+}

@@ -1,4 +1,6 @@
-// The printed rules.
+// The printed rules, and the other pages that the player can ask for.
+import ./gardens { Garden }
+import ./paper
 
 pub const rules = """
   THE LAMB AND THE FROST
@@ -20,5 +22,20 @@ pub const rules = """
     n e s w   run as far as you can     e 2     run just two squares
     knit      go back along your wool   knit 2  go back just two
     wait      let a turn pass           sleep   wait until dawn
-    look      see the garden            help    read this again, or quit
+    again     start this night over     almanac give away how to win
+    gardens   list them all             look, help, quit
   """
+
+pub fn garden_list() -> List<Text> {
+  var lines =
+    Garden.all.map(garden => "  {garden.number()}  {paper.pad(garden.title, 17)}{garden.blurb}")
+  lines.push("Type garden and a number, as in garden 2.")
+  lines
+}
+
+pub fn almanac(garden: Garden) -> List<Text> {
+  [
+    "The almanac says: from midnight, type these a line at a time, and then sleep.",
+    "  {garden.almanac.replace(" ", ", ").replace("z", "wait")}",
+  ]
+}
