@@ -1,8 +1,8 @@
 // How Frost chooses: a minimax search with alpha-beta pruning. It has no randomness, so the same
 // moves always get the same answers.
-import ./board { Square, square_count }
-import ./forecast
+import ./board { Square }
 import ./night { Night, is_lawful }
+import ./raid { score }
 
 // Frost tries three spreads of its own, and every reply that the lamb has to each.
 pub const moves_ahead = 6
@@ -16,17 +16,19 @@ pub fn decide(night: Night, depth: Int = moves_ahead) -> Decision {
   proved require night.to_move is :frost
   claim is_lawful(night, result.choice)
 
-  // Ties go to the spread that looks best now. Otherwise Frost would put off a seedling that it can
-  // take at any time, and give up on a loop that the lamb might yet fail to close.
   var choices = night.frost_choices()
   choices.sort_by(square => -score(night.after_spread(square)))
 
-  var best = choices.first(), best_score = Int.min_value(), futures = 0
+  // A spread is worth its score if the lamb keeps still, plus its score if the lamb plays well. By
+  // the second alone, Frost would drop a good raid as soon as it saw that the lamb could stop it.
+  var best = choices.first(), best_worth = -1, futures = 0
   for square in choices {
-    value = search(night.after_spread(square), depth - 1, best_score, Int.max_value(), edit futures)
-    if value > best_score {
+    next = night.after_spread(square)
+    hope = score(next)
+    worth = hope + search(next, depth - 1, best_worth - hope, Int.max_value(), edit futures)
+    if worth > best_worth {
       best = square
-      best_score = value
+      best_worth = worth
     }
   }
 
@@ -67,22 +69,4 @@ fn successors(night: Night) -> List<Night> {
   }
 
   night.lamb_moves().map(move => night.after_move(move) catch _ { panic("a listed move is legal") })
-}
-
-// How well the night is going for Frost. A frozen seedling outweighs a threatened one, and a threat
-// counts for more the nearer it is, and for nothing if dawn would come first.
-fn score(night: Night) -> Int {
-  spreads = forecast.of(night)
-  var total = 0
-  for square in 0..square_count {
-    if night.ground[square] is :seedling(_) and spreads[square] is some(needed) {
-      if needed == 0 {
-        total += 1000
-      } else if needed <= night.turns_left {
-        total += 100 + 600 / (needed + 1)
-      }
-    }
-  }
-
-  total
 }

@@ -11,7 +11,9 @@ fn plain_value(night: Night, depth: Int) -> Int {
 test "pruning never costs Frost its best spread" (picks: List<(u8, u8)>) {
   set_time_limit(120s)
   night = night_from_picks(picks).after_move(:wait)
-  expect plain_value(night.after_spread(decide(night, 3).choice), 2) == plain_value(night, 3)
+  worths = successors(night).map(next => score(next) + plain_value(next, 2))
+  chosen = night.after_spread(decide(night, 3).choice)
+  expect score(chosen) + plain_value(chosen, 2) == worths.max()
 }
 
 test "Frost takes a seedling that's within reach" {

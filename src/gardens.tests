@@ -70,3 +70,9 @@ test "no garden has two seedlings with the same letter" {
 }
 
 expect Garden.from_number(1) == :nursery_row and Garden.from_number(7) is none
+
+// A Frost that was drawn toward every seedling at once lost to these, though they loop nothing.
+test "Frost doesn't waste the night wandering" {
+  expect not play(:long_border, "e3 e1 s1").is_won()
+  expect not play(:nursery_row, "s1 w1 n2").is_won()
+}
