@@ -48,3 +48,81 @@ test "typing what the almanac prints wins the garden" {
   expect game.say("look").contains("Enough are out of Frost's reach.")
   expect game.say("sleep").contains("YOU WIN.")
 }
+
+table Typed   | line: Str {
+  north       | "n"
+  east        | "e"
+  south       | "s"
+  west        | "w"
+  short_north | "n 1"
+  short_east  | "e 2"
+  long_south  | "s 5"
+  knit        | "knit"
+  short_knit  | "k1"
+  wait        | "wait"
+  nonsense    | "baa"
+}
+
+// Reads the squares back from the packet, as a player would.
+fn printed_squares(page: Str) -> List<Text> {
+  var squares = List<Text>()
+  for line in page.lines() {
+    row = line.split_text("┃").get(1) else continue
+    for cell in row.char_list().chunks(3) { squares.push("{cell[0]}{cell[1]}{cell[2]}") }
+  }
+
+  squares
+}
+
+fn shows_frost(cell: Str) -> Bool { cell.has('*') }
+
+fn shows_wool(cell: Str) -> Bool {
+  ["o", "│", "─", "╭", "╮", "╰", "╯"].any(yarn => cell.contains(yarn))
+    and not shows_frost(cell)
+    and not cell.has('@')
+}
+
+fn shows_shelter(cell: Str) -> Bool { cell.has('(') or cell.contains("°") }
+
+test "whatever is typed, the printed pages keep the printed rules" (
+  garden: Garden,
+  typed: List<Typed>,
+) {
+  set_time_limit(120s)
+  var game = Game.new(garden), before = printed_squares(game.say("look"))
+  for each_line in typed {
+    :lines(lines) = game.respond(each_line.line) else {
+      expect printed_squares(game.say("look")) == before
+      continue
+    }
+
+    page = lines.join("\n")
+    after = printed_squares(page)
+    wool = after.count(cell => shows_wool(cell))
+    expect lines.all(line => line.char_count() <= 80)
+    expect after.count(cell => cell.has('@')) == 1
+    expect wool < 24 and page.contains("  {24 - wool} on you + {wool} on the ground")
+
+    var spreads = 0
+    for at, cell in after {
+      if shows_frost(before[at]) { expect shows_frost(cell) }
+      if shows_frost(cell) and not shows_frost(before[at]) {
+        spreads += 1
+        sides = [
+          at - 11,
+          at + 11,
+          if at % 11 > 0 { at - 1 } else { -1 },
+          if at % 11 < 10 { at + 1 } else { -1 },
+        ]
+        expect sides.any(side => before.get(side) is some(other) and shows_frost(other))
+        expect before[at] != "▓▓▓"
+        if not page.contains("You knit") {
+          expect not shows_wool(before[at]) and not shows_shelter(before[at])
+        }
+      }
+    }
+
+    expect spreads == if page.contains("nowhere to go") { 0 } else { 1 }
+    before = after
+  }
+}

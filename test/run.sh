@@ -19,3 +19,13 @@ expect_text 'You run 3 east.'
 
 "$PROGRAM" --help > out
 expect_text usage
+
+# The whole of each turn is printed before the next line is read, even into a pipe.
+mkfifo keys pages
+"$PROGRAM" < keys > pages &
+exec 3> keys 4< pages
+echo e >&3
+timeout 20 grep -q 'Frost weighs' <&4
+exec 3>&-
+cat <&4 > /dev/null
+wait $!
