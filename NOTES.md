@@ -12,3 +12,17 @@
 5. A seedling that I've looped stays safe for as long as I leave the loop there.
 6. Every garden can be won, and I win exactly when most of its seedlings see the dawn.
 7. A move that I can't make, or a line that the game doesn't understand, costs me nothing.
+
+## Other rules that a player would notice
+- The lamb moves first. Its dash is set by its size at the start of the turn, and limits knitting too.
+- The square that the lamb stands on takes no stitch until it leaves, but Frost can't take it.
+- A move with a number is made in full or refused. A bare direction stops at whatever is in the way.
+- One move either lays wool or takes it up. Heading back along the strand stops at its corner.
+- Exactly half of the seedlings isn't most.
+- Frost goes on from a seedling that it has frozen, and nothing thaws.
+- Frost has no randomness, so the same moves get the same answers.
+- A night goes on until dawn even when it can no longer be won.
+- `sleep` tells each of Frost's moves, but only prints the garden at dawn.
+- Every garden is open from the start, and nothing is saved between runs.
+- Commands may be in either case. `north`, `up`, `k`, `back`, `z`, `rules`, `?`, `q` and the like work too.
+- The end of the input is the same as `quit`. The exit code is 0 whoever won.
