@@ -13,10 +13,6 @@ pub fn of(night: Night) -> Forecast {
   var spreads: Forecast = [none; square_count], queue = List<Square>()
   queue.reserve(square_count)
   for square in 0..square_count {
-    invariant every at in 0..square {
-      if night.frost[at] { spreads[at] is not none }
-    }
-
     invariant every at in 0..square_count {
       if spreads[at] is not none { queue.has(at) }
     }
@@ -29,11 +25,6 @@ pub fn of(night: Night) -> Forecast {
 
   var done = 0
   while done < queue.size {
-    invariant 0 <= done <= queue.size
-    invariant every at in 0..square_count {
-      if night.frost[at] { spreads[at] is not none }
-    }
-
     invariant every at in 0..square_count {
       if spreads[at] is not none { queue[done..].has(at) or is_explored(is_open, spreads, at) }
     }

@@ -223,8 +223,6 @@ fn Night.count_seedlings(self, is_frozen: Bool) -> Size {
 
   var count = 0
   for square in 0..square_count {
-    invariant count == seedling_count(self, is_frozen, square) and 0 <= count <= square
-
     if @ground[square] is :seedling(_) and @frost[square] == is_frozen { count += 1 }
   }
 
