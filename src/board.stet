@@ -22,6 +22,9 @@ pub spec fn touches(a: Int, b: Int) -> Bool {
 // Returns none at the garden's wall.
 pub fn neighbor(square: Square, direction: Direction) -> Square? {
   claim if result is some(next) { touches(square, next) }
+  claim if result is some(next) {
+    next - square == direction.east_step + direction.south_step * width
+  }
 
   column = square % width + direction.east_step
   row = square / width + direction.south_step

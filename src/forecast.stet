@@ -1,5 +1,4 @@
 // Where Frost could get to, and how soon, if the wool stayed as it lies.
-import arrays
 import ./board { Direction, Square, square_count, touches }
 import ./night { Move, Night, is_lawful }
 
@@ -54,7 +53,8 @@ fn open_squares(night: Night) -> [Bool; square_count] {
     result[at] == (night.ground[at] is not :stone and not night.strand.has(at))
   }
 
-  var is_open = arrays.map(night.ground, ground => ground is not :stone)
+  var is_open = [false; square_count]
+  for square in 0..square_count { is_open[square] = night.ground[square] is not :stone }
   for square in night.strand { is_open[square] = false }
   is_open
 }
