@@ -19,7 +19,7 @@ A board game for the terminal. You are a knitted lamb on the last cold night of 
 │ CONTENTS ╌╌╌╌╌╌╌╌╌╌╌╌╌╌╌╌╌╌╌╌ save 2 of 3 │  vvvvvvvvvvvvv~~~~~~~~~~~
 │ (P) Pea      snug    (B) Bean     snug    │  13 on you + 11 on the ground
 │ (T) Tomato   snug                         │  Dash: up to 4 squares
-│ SEASON ╌╌╌╌╌╌╌╌╌╌╌╌╌╌╌╌╌╌╌╌╌ 7 turns left │  Last to go: a hind leg
+│ SEASON ╌╌╌╌╌╌╌╌╌╌╌╌╌╌╌╌╌╌╌╌╌ 7 turns left │  Latest loss: a hind leg
 │ midnight ██████████░░░░░░░░░░░░░░ dawn    │
 ╰───────────────────────────────────────────╯
 You run 1 north.

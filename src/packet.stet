@@ -132,7 +132,7 @@ fn lamb_panel(night: Night) -> List<Text> {
     "Dash: up to {dash(night.stitches)} squares",
   ])
   if portrait.lost_parts(night.stitches).last() is some(part) {
-    lines.push("Last to go: {part.phrase}")
+    lines.push("Latest loss: {part.phrase}")
   }
 
   lines
