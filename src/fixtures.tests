@@ -42,3 +42,17 @@ pub fn night_from_picks(picks: [(u8, u8)]) -> Night {
 
   night
 }
+
+// A lamb of this size in a garden of bare soil. It has run round by the wall, so that it has a
+// clear run across the garden.
+pub fn night_with(stitches: rules.Stitches) -> Night {
+  var night = night_in_the_open()
+  for direction in [board.Direction.south, :east, :north, :west] {
+    while night.stitches > stitches and night.longest_run(direction) > 0 {
+      distance = min(night.longest_run(direction), night.stitches - stitches)
+      night = night_after(night, [:run(direction, distance)])
+    }
+  }
+
+  night
+}

@@ -8,7 +8,10 @@ import ./help
 import ./narration
 import ./night { Night }
 import ./packet
+import ./paper
 import ./sowing
+
+const screen_width = 80
 
 pub type Reply = lines(List<Text>) | refused(Text) | goodbye
 
@@ -87,7 +90,7 @@ fn Game.let_frost_answer(edit self, moved: Night) -> Text {
 fn Game.view(self, news: [Text]) -> List<Text> {
   var lines: List<Text> = [""]
   lines.append(packet.draw(@garden, @night, @newest_frost))
-  lines.extend(news)
+  for item in news { lines.append(paper.paragraph("", item, screen_width)) }
   if @night.is_dawn() {
     lines.push("")
     lines.append(sowing.instructions(@garden, @night))

@@ -1,3 +1,5 @@
+import ./fixtures
+
 fn Game.say(edit self, line: Str) -> Text {
   match @respond(line) {
     :lines(lines) => lines.join("\n")
@@ -18,6 +20,27 @@ test "knitting brings parts back" {
   var game = Game.new(:nursery_row)
   _ = game.say("e")
   expect game.say("w").contains("You knit up 3 stitches. You get back your tail.")
+}
+
+test "news that's too long for a line goes on to the next" {
+  var game = Game.new(:nursery_row)
+  for line in ["w 2", "n", "e", "e", "e", "s", "w"] { _ = game.say(line) }
+  expect game.say("e").contains(
+    "\nYou knit up 5 stitches. You get back your chest, the other ear, your topknot and\nyour face.\n"
+  )
+}
+
+test "the reply to any move, by a lamb of any size, fits in 80 columns" {
+  set_time_limit(120s)
+  stitches = each(1..=24)
+  night = fixtures.night_with(stitches)
+  expect night.stitches == stitches
+  for word in ["n", "e", "s", "w", "knit"] {
+    for distance in 1..=7 {
+      var game = Game { garden: :nursery_row, night }
+      expect game.say("{word} {distance}").lines().all(line => line.char_count() <= 80)
+    }
+  }
 }
 
 test "there are no moves after dawn" {
