@@ -1,4 +1,5 @@
 // Helpers that several test files share.
+import random
 import ./board
 import ./layout
 import ./night as rules { Move, Night }
@@ -26,21 +27,50 @@ pub fn night_after(start: Night, moves: [Move]) -> Night {
   night
 }
 
-// Plays a night in a mixed garden. Each pair of numbers picks the lamb's move and Frost's answer.
-pub fn night_from_picks(picks: [(u8, u8)]) -> Night {
-  var night = night_in(
+fn mixed_garden() -> Night {
+  night_in(
     "*.........*\n...#...B...\n.P.........\n.....@..#..\n..D........\n.......R...\n....*......"
   )
+}
+
+fn after_picked_spread(moved: Night, pick: Int) -> Night {
+  choices = moved.frost_choices()
+  moved.after_spread(if choices.is_empty() { none } else { choices[pick % choices.size] })
+}
+
+// Plays a night in a mixed garden. Each pair of numbers picks the lamb's move and Frost's answer.
+pub fn night_from_picks(picks: [(u8, u8)]) -> Night {
+  var night = mixed_garden()
   for (lambs_pick, frosts_pick) in picks.first_items(rules.turns_in_a_night - 1) {
     moves = night.lamb_moves()
     moved = night.after_move(moves[Int(lambs_pick) % moves.size])
-    choices = moved.frost_choices()
-    night = moved.after_spread(
-      if choices.is_empty() { none } else { choices[Int(frosts_pick) % choices.size] }
-    )
+    night = after_picked_spread(moved, frosts_pick)
   }
 
   night
+}
+
+// Picked moves seldom spend much wool, so this searches for runs that leave just this many
+// stitches, with three turns to spare. The seed chooses among them, and chooses Frost's answers.
+pub fn unravelled(stitches: rules.Stitches, seed: u64, start: Night = mixed_garden()) -> Night {
+  var rng = random.new(seed)
+  unravel(start, stitches, edit rng) else panic("the garden has no room for that much wool")
+}
+
+fn unravel(night: Night, stitches: rules.Stitches, edit rng: random.Rng) -> Night? {
+  if night.stitches == stitches { return night }
+  if night.stitches - stitches > 6 * (night.turns_left - 3) { return none }
+  var directions = copy board.Direction.all[..]
+  rng.shuffle(edit directions)
+  for direction in directions {
+    for distance in reverse 1..=min(night.longest_run(direction), night.stitches - stitches) {
+      moved = night.after_move(:run(direction, distance)) catch _ { panic("the way is clear") }
+      next = after_picked_spread(moved, rng.below(board.square_count))
+      if unravel(next, stitches, edit rng) is some(found) { return found }
+    }
+  }
+
+  none
 }
 
 // A lamb of this size in a garden of bare soil. It has run round by the wall, so that it has a

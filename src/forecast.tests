@@ -1,4 +1,5 @@
 import ./fixtures { night_after, night_from_picks, night_in, square }
+import ./night { Stitches }
 
 test "the forecast counts spreads, round stones and wool" {
   forecast = of(night_in("*#P\n.@.\n..."))
@@ -18,10 +19,7 @@ test "a loop shelters a seedling, since Frost can't cut a corner, until it's kni
   expect of(looped.after_move(:knit(1)))[square("c2")] is not none
 }
 
-test "the forecast matches a frost that takes every square it may, all at once" (
-  picks: List<(u8, u8)>,
-) {
-  night = night_from_picks(picks)
+fn plain_forecast(night: Night) -> Forecast {
   var expected: Forecast = [none; square_count]
   for spreads in 0..square_count {
     before = expected
@@ -33,5 +31,17 @@ test "the forecast matches a frost that takes every square it may, all at once" 
     }
   }
 
-  expect of(night) == expected
+  expected
+}
+
+test "the forecast matches a frost that takes every square it may, all at once" (
+  picks: List<(u8, u8)>,
+) {
+  night = night_from_picks(picks)
+  expect of(night) == plain_forecast(night)
+}
+
+test "it matches when there's a lot of wool on the ground too" (stitches: Stitches, seed: u64) {
+  night = fixtures.unravelled(stitches, seed)
+  expect of(night) == plain_forecast(night)
 }

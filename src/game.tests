@@ -107,24 +107,46 @@ fn shows_wool(cell: Str) -> Bool {
 
 fn shows_shelter(cell: Str) -> Bool { cell.has('(') or cell.contains("°") }
 
-test "whatever is typed, the printed pages keep the printed rules" (
-  garden: Garden,
-  typed: List<Typed>,
-) {
-  set_time_limit(120s)
-  var game = Game.new(garden), before = printed_squares(game.say("look"))
-  for each_line in typed {
-    :lines(lines) = game.respond(each_line.line) else {
-      expect printed_squares(game.say("look")) == before
+// Checks a page against the night that it shows, and its words against its picture.
+fn expect_true_page(page: Str, shown: Night) {
+  squares = printed_squares(page)
+  expect page.lines().all(line => line.char_count() <= 80)
+  expect squares.count(cell => cell.has('@')) == 1 and squares[shown.lamb()].has('@')
+  for at, cell in squares {
+    expect shows_frost(cell) == shown.frost[at]
+    expect shows_wool(cell) == (shown.strand.has(at) and at != shown.lamb())
+  }
+
+  wool = squares.count(cell => shows_wool(cell))
+  expect wool < 24 and page.contains("  {24 - wool} on you + {wool} on the ground")
+  expect page.contains("Dash: up to {3 + wool / 6} squares")
+  expect page.contains(" {shown.turns_left} turn")
+
+  alive = squares.count(cell => cell.bytes.any(mark => mark is 'A'..='Z'))
+  frozen = squares.count(cell => shows_frost(cell) and cell[1].is_letter())
+  is_dawn = shown.turns_left == 0
+  expect page.contains("save {(alive + frozen) / 2 + 1} of {alive + frozen} ")
+  expect page.contains("YOU WIN.") == (is_dawn and alive > frozen)
+  expect page.contains("FROST WINS.") == (is_dawn and alive <= frozen)
+  expect page.contains("Too many have frozen") == (not is_dawn and alive <= frozen)
+  if is_dawn {
+    expect page.contains("╌ {alive} of {alive + frozen} ")
+    expect page.contains("╌ {wool} of 24 stitches")
+  }
+}
+
+// Types each line, and checks the page that it prints against the one before.
+fn Game.play_and_check(edit self, typed: [Str]) {
+  var before = printed_squares(@say("look"))
+  for line in typed {
+    :lines(lines) = @respond(line) else {
+      expect printed_squares(@say("look")) == before
       continue
     }
 
     page = lines.join("\n")
     after = printed_squares(page)
-    wool = after.count(cell => shows_wool(cell))
-    expect lines.all(line => line.char_count() <= 80)
-    expect after.count(cell => cell.has('@')) == 1
-    expect wool < 24 and page.contains("  {24 - wool} on you + {wool} on the ground")
+    expect_true_page(page, @night)
 
     var spreads = 0
     for at, cell in after {
@@ -148,4 +170,42 @@ test "whatever is typed, the printed pages keep the printed rules" (
     expect spreads == if page.contains("nowhere to go") { 0 } else { 1 }
     before = after
   }
+}
+
+test "whatever is typed, the printed pages keep the printed rules" (
+  garden: Garden,
+  typed: List<Typed>,
+) {
+  set_time_limit(120s)
+  var game = Game.new(garden)
+  game.play_and_check(typed.map(each_line => each_line.line))
+}
+
+// The Two Gates has no room for a lamb to get this small.
+type RoomyGarden = Garden where it is not :two_gates
+type FewStitches = Int where 1 <= it <= 6
+
+test "the pages keep the rules when the lamb is nearly spent, and on until dawn" (
+  garden: RoomyGarden,
+  stitches: FewStitches,
+  seed: u64,
+  typed: List<Typed>,
+) {
+  set_time_limit(120s)
+  var game = Game { garden, night: fixtures.unravelled(stitches, seed, garden.at_midnight()) }
+  expect game.say("look").contains("  {stitches} on you")
+  game.play_and_check(typed.map(each_line => each_line.line))
+  _ = game.say("sleep")
+  expect_true_page(game.say("look"), game.night)
+}
+
+test "a lamb that's down to its last stitch can't run, but can knit" {
+  var game = Game.new(:nursery_row)
+  game.play_and_check(["w 2", "n", "e", "e", "e", "s", "w"])
+  expect game.night.stitches == 1
+  expect game.say(each("w", "w 1"))
+    == "That would spend your last stitch, and the last stitch is you."
+
+  game.play_and_check(["knit"])
+  expect game.night.stitches == 7
 }

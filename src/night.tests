@@ -72,8 +72,7 @@ test "the night is won at dawn, if most of the seedlings are alive" {
   expect not night_in("*PR#BD@").after_moves(waits).is_won()  // Half isn't most.
 }
 
-test "the listed moves are exactly those that are allowed" (picks: List<(u8, u8)>) {
-  night = fixtures.night_from_picks(picks)
+fn expect_allowed_moves_to_be_listed(night: Night) {
   var moves: List<Move> = [:wait]
   for distance in 1..=7 {
     moves.push(:knit(distance))
@@ -90,4 +89,12 @@ test "the listed moves are exactly those that are allowed" (picks: List<(u8, u8)
 
     expect night.lamb_moves().has(move) == is_allowed
   }
+}
+
+test "the listed moves are exactly those that are allowed" (picks: List<(u8, u8)>) {
+  expect_allowed_moves_to_be_listed(fixtures.night_from_picks(picks))
+}
+
+test "the listed moves are right for a lamb of any size" (stitches: Stitches, seed: u64) {
+  expect_allowed_moves_to_be_listed(fixtures.unravelled(stitches, seed))
 }
