@@ -19,8 +19,27 @@ pub spec fn touches(a: Int, b: Int) -> Bool {
   (a % width - b % width).abs() + (a / width - b / width).abs() == 1
 }
 
+// The square that's this many steps away in a straight line, or none if that's beyond the wall.
+pub spec fn along(from: Int, direction: Direction, steps: Int) -> Square? {
+  (column, row) = (from % width, from / width)
+  (to_column, to_row) = match direction {
+    :north => (column, row - steps)
+    :east => (column + steps, row)
+    :south => (column, row + steps)
+    :west => (column - steps, row)
+  }
+
+  if 0 <= to_column < width and 0 <= to_row < height { to_row * width + to_column } else { none }
+}
+
+pub proof fn one_step_farther(from: Square, direction: Direction, steps: Int, at: Square) {
+  require along(from, direction, steps) == at
+  claim along(at, direction, 1) == along(from, direction, steps + 1)
+}
+
 // Returns none at the garden's wall.
 pub fn neighbor(square: Square, direction: Direction) -> Square? {
+  claim result == along(square, direction, 1)
   claim if result is some(next) { touches(square, next) }
   claim if result is some(next) {
     next - square == direction.east_step + direction.south_step * width

@@ -41,6 +41,11 @@ pub type Night {
   claim every square in @strand { @ground[square] is :soil and not @frost[square] }
 
 pub fn Night.new(layout: Layout) -> Night {
+  // A night starts with a whole lamb on its peg, and twelve turns to go.
+  claim result.ground == layout.ground and result.frost == layout.frost
+  claim result.strand == [layout.peg] and result.stitches == 24
+  claim result.turns_left == 12 and result.to_move is :lamb
+
   Night {
     ground: layout.ground,
     frost: layout.frost,
@@ -68,6 +73,30 @@ claim every smaller: Stitches, larger: Stitches {
   if smaller <= larger { dash(smaller) >= dash(larger) }
 }
 
+// As it's printed: up to 3 squares, and 1 more for every 6 stitches that you've spent.
+claim every stitches: Stitches { dash(stitches) == 3 + (24 - stitches) / 6 }
+
+// The square that's this many steps from the lamb is bare soil, with no frost or wool on it.
+spec fn is_clear(night: Night, direction: Direction, steps: Int) -> Bool {
+  board.along(night.lamb(), direction, steps) is some(square)
+    and night.ground[square] is :soil
+    and not night.frost[square]
+    and not night.strand.has(square)
+}
+
+// The lamb's rule, as it's printed.
+pub spec fn is_allowed(night: Night, move: Move) -> Bool {
+  match move {
+    :run(direction, distance) => {
+      distance <= dash(night.stitches)
+        and distance < night.stitches
+        and every steps in 1..=distance { is_clear(night, direction, steps) }
+    }
+    :knit(distance) => distance <= dash(night.stitches) and distance < night.strand.size
+    :wait => true
+  }
+}
+
 // `after` is `before` with this many more squares, in a straight line.
 spec fn extends(before: [Square], after: [Square], direction: Direction, distance: Int) -> Bool {
   before.size >= 1
@@ -80,6 +109,7 @@ spec fn extends(before: [Square], after: [Square], direction: Direction, distanc
 // Returns the night after the lamb's move. A move is made in full or refused.
 pub fn Night.after_move(self, move: Move) -> Night {
   require @to_move is :lamb and not @is_dawn()
+  claim succeeds == is_allowed(self, move)
   claim if succeeds { result.frost == @frost and result.ground == @ground }
   claim if succeeds {
     result.to_move is :frost and result.turns_left == @turns_left
@@ -102,7 +132,18 @@ pub fn Night.after_move(self, move: Move) -> Night {
       if distance > dash(@stitches) { fail Refusal.beyond_dash }
       for steps in 0..distance {
         invariant extends(@strand, next.strand, direction, steps)
+        invariant every taken in 0..=steps {
+          board.along(@lamb(), direction, taken) == next.strand[@strand.size - 1 + taken]
+        }
 
+        invariant every taken in 1..=steps { is_clear(self, direction, taken) }
+
+        proof board.one_step_farther(@lamb(), direction, steps, next.lamb())
+        prove every taken in 0..=steps {
+          next.strand[@strand.size - 1 + taken] != board.along(@lamb(), direction, steps + 1)
+        }
+
+        prove is_clear(next, direction, 1) == is_clear(self, direction, steps + 1)
         next.step(direction)
       }
     }
@@ -120,6 +161,8 @@ pub fn Night.after_move(self, move: Move) -> Night {
 }
 
 fn Night.step(edit self, direction: Direction) {
+  claim succeeds == (is_clear(old self, direction, 1) and old @stitches > 1)
+
   square = board.neighbor(@lamb(), direction) else fail Refusal.blocked(:wall)
   if @obstacle_at(square) is some(obstacle) { fail Refusal.blocked(obstacle) }
   if @stitches == 1 { fail Refusal.blocked(:last_stitch) }
@@ -138,13 +181,24 @@ fn Night.obstacle_at(self, square: Square) -> Obstacle? {
 
 // The farthest that the lamb can run this way in one turn, which may be 0.
 pub fn Night.longest_run(self, direction: Direction) -> Int {
+  claim result >= 0
+  claim every distance: Distance {
+    is_allowed(self, :run(direction, distance)) == (distance <= result)
+  }
+
   var at = @lamb(), distance = 0
   while distance < min(dash(@stitches), @stitches - 1) {
+    invariant board.along(@lamb(), direction, distance) == at
+    invariant every steps in 1..=distance { is_clear(self, direction, steps) }
+
+    proof board.one_step_farther(@lamb(), direction, distance, at)
     at = board.neighbor(at, direction) else break
     if @obstacle_at(at) is not none { break }
     distance += 1
   }
 
+  prove distance == min(dash(@stitches), @stitches - 1)
+    or not is_clear(self, direction, distance + 1)
   distance
 }
 
@@ -152,12 +206,35 @@ pub fn Night.longest_knit(self) -> Int { min(dash(@stitches), @wool_on_ground())
 
 // Lists every move that the lamb may make.
 pub fn Night.lamb_moves(self) -> List<Move> {
+  claim every move: Move { result.has(move) == is_allowed(self, move) }
+
   var moves: List<Move> = [:wait]
-  for direction in Direction.all {
-    for distance in 1..=@longest_run(direction) { moves.push(:run(direction, distance)) }
+  for done, direction in Direction.all {
+    invariant every move: Move {
+      moves.has(move)
+        == (move is :wait or move is :run(way, _) and Int(way) < done and is_allowed(self, move))
+    }
+
+    spec before = moves
+    for distance in 1..@longest_run(direction) + 1 {
+      invariant every move: Move {
+        moves.has(move)
+          == (before.has(move) or move is :run(way, far) and way == direction and far < distance)
+      }
+
+      moves.push(:run(direction, distance))
+    }
   }
 
-  for distance in 1..=@longest_knit() { moves.push(:knit(distance)) }
+  spec runs = moves
+  for distance in 1..@longest_knit() + 1 {
+    invariant every move: Move {
+      moves.has(move) == (runs.has(move) or move is :knit(far) and far < distance)
+    }
+
+    moves.push(:knit(distance))
+  }
+
   moves
 }
 
