@@ -1,6 +1,6 @@
 // What the player types, and the move that it asks for.
 import ./board { Direction }
-import ./night { Distance, Move, Night }
+import ./night { Distance, Move, Night, dash, is_allowed }
 
 // A move as it's typed. With no distance, the lamb goes as far as it can.
 pub type Order = go(Direction, Distance?) | knit(Distance?) | wait
@@ -44,8 +44,44 @@ pub fn parse(line: Str) -> Command? {
   }
 }
 
+// The lamb's wool lies behind it in a straight line this way, for at least this many squares.
+pub spec fn retraces(night: Night, direction: Direction, distance: Int) -> Bool {
+  last = night.strand.size - 1
+  distance <= last and every steps in 1..=distance {
+    board.along(night.lamb(), direction, steps) == night.strand[last - steps]
+  }
+}
+
+// The move takes the lamb this many squares this way: it knits if it's retracing, and else it runs.
+pub spec fn heads(night: Night, move: Move, direction: Direction, distance: Int) -> Bool {
+  if retraces(night, direction, distance) {
+    move is :knit(far) and far == distance
+  } else {
+    move is :run(way, far) and way == direction and far == distance
+  }
+}
+
 // An order that can't be obeyed still gives a move, so that the rules can say why they refuse it.
 pub fn Order.to_move(self, night: Night) -> Move {
+  claim (result is :wait) == (self is :wait)
+  claim if self is :knit(some(distance)) { result == :knit(distance) }
+  claim if self is :go(direction, some(distance)) { heads(night, result, direction, distance) }
+
+  // With no number, it goes as far as the rules allow, and is only refused if one square would be.
+  claim if self is :knit(none) {
+    result is :knit(far)
+      and (far == 1 or is_allowed(night, result))
+      and not is_allowed(night, :knit(far + 1))
+  }
+
+  claim if self is :go(direction, none) {
+    result is :run(_, far) | :knit(far)
+      and heads(night, result, direction, far)
+      and (far == 1 or is_allowed(night, result))
+      and not is_allowed(night, :run(direction, far + 1))
+      and not (retraces(night, direction, far + 1) and is_allowed(night, :knit(far + 1)))
+  }
+
   match self {
     :wait => :wait
     :knit(distance) => :knit(distance else max(night.longest_knit(), 1))
@@ -65,8 +101,14 @@ pub fn Order.to_move(self, night: Night) -> Move {
 
 // How many squares the lamb could retrace by heading this way, before the strand turns a corner.
 fn wool_behind(night: Night, direction: Direction) -> Int {
+  claim 0 <= result < night.strand.size
+  claim retraces(night, direction, result) and not retraces(night, direction, result + 1)
+
   var distance = 0
   for at in reverse 1..night.strand.size {
+    invariant distance == night.strand.size - at and retraces(night, direction, distance)
+
+    proof board.one_step_farther(night.lamb(), direction, distance, night.strand[at])
     if board.neighbor(night.strand[at], direction) != night.strand[at - 1] { break }
     distance += 1
   }

@@ -6,6 +6,30 @@ expect parse("w3") == :order(:go(:west, 3))
 expect parse("knit") == :order(:knit(none))
 expect parse("wait") == :order(:wait)
 
+test "each word means what the help says, in either case" {
+  (words, meaning) = each(
+    ("n north up", Command.order(:go(:north, none))),
+    ("e east right", :order(:go(:east, none))),
+    ("s south down", :order(:go(:south, none))),
+    ("w west left", :order(:go(:west, none))),
+    ("k knit back", :order(:knit(none))),
+    ("k2 knit2 back2", :order(:knit(2))),
+    ("z wait", :order(:wait)),
+    ("sleep", :sleep),
+    ("look", :look),
+    ("? help rules", :help),
+    ("almanac", :almanac),
+    ("again", :again),
+    ("next", :next),
+    ("garden gardens", :list_gardens),
+    ("garden3", :garden(3)),
+    ("q quit", :quit),
+  )
+  for word in words.words() {
+    expect parse(word) == meaning and parse(word.upper_ascii()) == meaning
+  }
+}
+
 test "nonsense isn't a command" {
   expect parse(
     each("", "3", "n 0", "n -1", "n 2 3", "n2x", "wait 2", "é1", "n 99999999999999999999")
