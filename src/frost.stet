@@ -62,6 +62,8 @@ fn search(night: Night, depth: Int, floor: Int, ceiling: Int, edit futures: Int)
 
 // Lists the night after each move that the player to move has.
 fn successors(night: Night) -> List<Night> {
+  proved require not night.is_dawn()
+
   if night.to_move is :frost {
     choices = night.frost_choices()
     if choices.is_empty() { return [night.after_spread(none)] }

@@ -1,12 +1,12 @@
 // A sitting at the game: it takes the lines that the player types, and returns the lines to print.
-import ./board { Square }
+import ./board { Square, square_count }
 import ./commands { Order }
 import ./forecast
 import ./frost
 import ./gardens { Garden }
 import ./help
 import ./narration
-import ./night { Night }
+import ./night { Move, Night, is_allowed, is_lawful }
 import ./packet
 import ./paper
 import ./sowing
@@ -23,9 +23,78 @@ pub fn Game.new(garden: Garden) -> Game { Game { garden, night: garden.at_midnig
 
 pub fn Game.opening(self) -> List<Text> { rules() + @view([]) }
 
+// The lamb has made this move and no other. Frost has then made one lawful spread, which is the one
+// that it chooses by looking three turns ahead.
+spec fn is_one_turn(before: Game, move: Move, after: Game) -> Bool {
+  before.night.to_move is :lamb
+    and not before.night.is_dawn()
+    and before.night.after_move(move) returns moved
+    and after.newest_frost == frost.decide(moved, depth: 6).choice
+    and is_lawful(moved, after.newest_frost)
+    and after.night == moved.after_spread(after.newest_frost)
+    and after.garden == before.garden
+}
+
+// Only frost has changed, and it has only grown, by at most a square for each turn that has passed.
+spec fn has_lain_still(before: Night, after: Night) -> Bool {
+  after.strand == before.strand
+    and after.stitches == before.stitches
+    and after.ground == before.ground
+    and (every square in 0..square_count {
+      if before.frost[square] { after.frost[square] }
+    })
+    and frosted(after) - frosted(before) <= before.turns_left - after.turns_left
+}
+
+spec fn frosted(night: Night) -> Int { night.frost.count(is_frozen => is_frozen) }
+
+// It's midnight in the garden with this number, or else there's no such garden.
+spec fn has_visited(game: Game, number: Int, reply: Reply) -> Bool {
+  if not 1 <= number <= 6 { return reply is :refused(_) }
+  reply is :lines(_) and Int(game.garden) == number - 1 and game == Game.new(game.garden)
+}
+
 pub fn Game.respond(edit self, line: Str) -> Reply {
+  spec asked = commands.parse(line)
+  spec before = old self
+
   // A move that can't be made, or a line that isn't understood, costs nothing.
   claim if result is :refused(_) { identical(self, old self) }
+  claim if asked is none { result is :refused(_) }
+  claim (result is :goodbye) == (asked is some(:quit))
+
+  // Asking costs nothing either.
+  claim if asked is some(:look | :help | :almanac | :list_gardens) {
+    result is :lines(_) and identical(self, before)
+  }
+
+  // A typed move is played if the rules allow it, and then it's exactly one turn.
+  claim if asked is some(:order(order)) {
+    move = order.to_move(before.night)
+    if not before.night.is_dawn() and is_allowed(before.night, move) {
+      result is :lines(_) and is_one_turn(before, move, self)
+    } else {
+      result is :refused(_)
+    }
+  }
+
+  // No move buys time or costs more than a turn, and Frost never gets two squares for it.
+  claim if asked is some(:order(_)) and result is :lines(_) {
+    @night.turns_left == before.night.turns_left - 1
+      and 0 <= frosted(@night) - frosted(before.night) <= 1
+  }
+
+  // Sleeping lasts until dawn, and leaves the wool as it lies.
+  claim if asked is some(:sleep) {
+    (result is :lines(_)) == not before.night.is_dawn()
+      and @night.is_dawn()
+      and @garden == before.garden
+      and has_lain_still(before.night, @night)
+  }
+
+  claim if asked is some(:again) { has_visited(self, Int(before.garden) + 1, result) }
+  claim if asked is some(:next) { has_visited(self, Int(before.garden) + 2, result) }
+  claim if asked is some(:garden(number)) { has_visited(self, number, result) }
 
   command = commands.parse(line)
     else return :refused("That isn't something a lamb can do. Try n, e 2, knit, wait or help.")
@@ -68,8 +137,13 @@ fn Game.obey(edit self, order: Order) -> Reply {
 }
 
 fn Game.sleep(edit self) -> Reply {
+  claim result is :lines(_) and @night.is_dawn() and @garden == old @garden
+  claim has_lain_still(old @night, @night)
+
   var news: List<Text> = ["You tuck in what's left of you, and sleep."]
   while not @night.is_dawn() {
+    invariant @garden == old @garden and has_lain_still(old @night, @night)
+
     still = @night.after_move(:wait) catch _ { panic("the lamb can always wait") }
     news.push_unique(@let_frost_answer(still))
   }

@@ -49,6 +49,35 @@ test "there are no moves after dawn" {
   expect game.say(each("n", "wait", "sleep")).starts_with("The night is over.")
 }
 
+test "asking for a page takes no turn" {
+  var game = Game.new(:nursery_row)
+  _ = game.say("e")
+  before = game
+  (line, heading) = each(
+    ("look", "THE NURSERY ROW"),
+    ("help", "THE LAMB AND THE FROST"),
+    ("almanac", "The almanac says"),
+    ("gardens", "1  The Nursery Row"),
+  )
+  page = game.say(line)
+  expect page.contains(heading) and game == before
+  expect page.lines().all(row => row.char_count() <= 80)
+}
+
+test "sleeping is waiting until dawn, and tells each of Frost's moves" {
+  set_time_limit(120s)
+  var sleeper = Game.new(:nursery_row)
+  _ = sleeper.say("e")
+  var waiter = copy sleeper
+  page = sleeper.say("sleep")
+  for _ in 0..11 {
+    news = waiter.say("wait").lines().filter(line => line.starts_with("Frost "))
+    expect news.size == 1 and page.contains(news[0])
+  }
+
+  expect sleeper == waiter
+}
+
 test "the printed rules give the real numbers" {
   expect night.fleece == 24 and night.turns_in_a_night == 12 and frost.moves_ahead == 2 * 3
   spent = each(0..24)

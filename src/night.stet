@@ -109,6 +109,7 @@ spec fn extends(before: [Square], after: [Square], direction: Direction, distanc
 // Returns the night after the lamb's move. A move is made in full or refused.
 pub fn Night.after_move(self, move: Move) -> Night {
   require @to_move is :lamb and not @is_dawn()
+  proved require @to_move is :lamb and @turns_left > 0
   claim succeeds == is_allowed(self, move)
   claim if succeeds { result.frost == @frost and result.ground == @ground }
   claim if succeeds {
@@ -279,7 +280,7 @@ pub fn Night.frost_choices(self) -> List<Square> {
 // Returns the night after Frost's move. Its choice is none only if it has nowhere to go.
 pub fn Night.after_spread(self, choice: Square?) -> Night {
   require @to_move is :frost
-  proved require is_lawful(self, choice)
+  proved require @to_move is :frost and is_lawful(self, choice)
   claim every square in 0..square_count {
     result.frost[square] == (@frost[square] or choice == square)
   }
