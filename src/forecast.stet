@@ -1,6 +1,7 @@
 // Where Frost could get to, and how soon, if the wool stayed as it lies.
+import arrays
 import ./board { Direction, Square, square_count, touches }
-import ./night { Distance, Move, Night, is_lawful }
+import ./night { Distance, Move, Night, is_lawful, seedlings_outside }
 
 // For each square, the fewest spreads that would freeze it, or none if it's sheltered.
 pub type Forecast = [Size?; square_count]
@@ -65,11 +66,25 @@ pub fn of(night: Night) -> Forecast {
   spreads
 }
 
+// The lamb has won, as long as it doesn't knit. src/promise.stet proves that.
+pub fn is_safe_to_sleep(night: Night) -> Bool {
+  seedlings_out_of_reach(night) >= night.survivors_needed()
+}
+
+// The squares that Frost could have by dawn.
+pub spec fn reach(night: Night) -> [Bool; square_count] {
+  arrays.map(of(night), spreads => spreads is some(needed) and needed <= night.turns_left)
+}
+
 // Counts the seedlings that Frost can't reach, or can't reach before dawn.
 pub fn seedlings_out_of_reach(night: Night) -> Int {
+  claim result == seedlings_outside(night.ground, reach(night), square_count)
+
   spreads = of(night)
   var count = 0
   for square, ground in night.ground {
+    invariant count == seedlings_outside(night.ground, reach(night), square)
+
     is_in_reach = spreads[square] is some(needed) and needed <= night.turns_left
     if ground is :seedling(_) and not is_in_reach { count += 1 }
   }

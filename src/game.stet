@@ -9,9 +9,11 @@ import ./narration
 import ./night { Move, Night, is_allowed, is_lawful }
 import ./packet
 import ./paper
+import ./promise
 import ./sowing
 
 const screen_width = 80
+const you_can_sleep = "Enough are out of Frost's reach. You can sleep, save more, or dare to knit."
 
 pub type Reply = lines(List<Text>) | refused(Text) | goodbye
 
@@ -92,6 +94,9 @@ pub fn Game.respond(edit self, line: Str) -> Reply {
       and has_lain_still(before.night, @night)
   }
 
+  // A lamb that's been told that it can sleep, and does, wins.
+  claim if asked is some(:sleep) and before.prompt() == you_can_sleep { @night.is_won() }
+
   claim if asked is some(:again) { has_visited(self, Int(before.garden) + 1, result) }
   claim if asked is some(:next) { has_visited(self, Int(before.garden) + 2, result) }
   claim if asked is some(:garden(number)) { has_visited(self, number, result) }
@@ -139,15 +144,20 @@ fn Game.obey(edit self, order: Order) -> Reply {
 fn Game.sleep(edit self) -> Reply {
   claim result is :lines(_) and @night.is_dawn() and @garden == old @garden
   claim has_lain_still(old @night, @night)
+  claim if forecast.is_safe_to_sleep(old @night) { @night.is_won() }
 
   var news: List<Text> = ["You tuck in what's left of you, and sleep."]
   while not @night.is_dawn() {
     invariant @garden == old @garden and has_lain_still(old @night, @night)
+    invariant if forecast.is_safe_to_sleep(old @night) { forecast.is_safe_to_sleep(@night) }
 
+    proof promise.outlasts_a_move(@night, :wait)
     still = @night.after_move(:wait) catch _ { panic("the lamb can always wait") }
     news.push_unique(@let_frost_answer(still))
+    proof promise.outlasts_a_spread(still, @newest_frost)
   }
 
+  proof promise.is_kept_at_dawn(@night)
   :lines(@view(news))
 }
 
@@ -175,6 +185,8 @@ fn Game.view(self, news: [Text]) -> List<Text> {
 }
 
 fn Game.prompt(self) -> Text {
+  claim if result == you_can_sleep { forecast.is_safe_to_sleep(@night) }
+
   if @night.is_won() {
     has_next = @garden.number() < Garden.all.size
     return if has_next {
@@ -184,13 +196,12 @@ fn Game.prompt(self) -> Text {
     }
   }
 
-  needed = @night.survivors_needed()
   if @night.is_dawn() {
     "Type again to try once more, almanac for a way to win, gardens, or quit."
-  } else if @night.survivors() < needed {
+  } else if @night.survivors() < @night.survivors_needed() {
     "Too many have frozen to win. Save what you can, or type again."
-  } else if forecast.seedlings_out_of_reach(@night) >= needed {
-    "Enough are out of Frost's reach. You can sleep, save more, or dare to knit."
+  } else if forecast.is_safe_to_sleep(@night) {
+    you_can_sleep
   } else {
     "Which way? (n, e, s, w, knit, wait, help)"
   }

@@ -101,6 +101,19 @@ test "typing what the almanac prints wins the garden" {
   expect game.say("sleep").contains("YOU WIN.")
 }
 
+// Frost has a corridor of 12 or 13 squares to the pea, and 12 turns to go.
+test "sleep is only promised if Frost would come too late" {
+  set_time_limit(120s)
+  (last_row, is_safe) = each(("##########P", false), ("#########P.", true))
+  var game = Game {
+    garden: :nursery_row,
+    night: fixtures.night_in("*..........\n@#########.\n{last_row}"),
+  }
+
+  expect game.say("look").contains("You can sleep") == is_safe
+  expect game.say("sleep").contains("YOU WIN.") == is_safe
+}
+
 table Typed   | line: Str {
   north       | "n"
   east        | "e"
@@ -158,6 +171,23 @@ fn expect_true_page(page: Str, shown: Night) {
   expect page.contains("YOU WIN.") == (is_dawn and alive > frozen)
   expect page.contains("FROST WINS.") == (is_dawn and alive <= frozen)
   expect page.contains("Too many have frozen") == (not is_dawn and alive <= frozen)
+
+  var out_of_reach = 0
+  for at, spreads in forecast.of(shown) {
+    is_bare = not shown.strand.has(at) and shown.ground[at] is not :stone
+    expect shows_shelter(squares[at]) == (is_bare and spreads is none)
+    :seedling(plant) = shown.ground[at] else continue
+    state: Text = match spreads {
+      none => "snug"
+      some(0) => "frozen"
+      some(needed) => "{needed} away"
+    }
+
+    expect page.contains("{plant.title().pad_end(8)} {state} ")
+    if (spreads else 99) > shown.turns_left { out_of_reach += 1 }
+  }
+
+  expect page.contains("You can sleep") == (not is_dawn and 2 * out_of_reach > alive + frozen)
   if is_dawn {
     expect page.contains("╌ {alive} of {alive + frozen} ")
     expect page.contains("╌ {wool} of 24 stitches")

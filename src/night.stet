@@ -327,3 +327,45 @@ pub fn Night.is_won(self) -> Bool {
 
   @is_dawn() and @survivors() >= @survivors_needed()
 }
+
+// Counts the seedlings, on the first so many squares, that aren't covered.
+pub spec fn seedlings_outside(
+  ground: [Ground; square_count],
+  covered: [Bool; square_count],
+  squares: Int,
+) -> Int {
+  if not 0 < squares <= square_count { return 0 }
+  last = squares - 1
+  seedlings_outside(ground, covered, last)
+    + if ground[last] is :seedling(_) and not covered[last] { 1 } else { 0 }
+}
+
+pub proof fn less_cover_spares_more(
+  ground: [Ground; square_count],
+  less: [Bool; square_count],
+  more: [Bool; square_count],
+  squares: Int,
+) {
+  require every square in 0..square_count {
+    if less[square] { more[square] }
+  }
+
+  claim seedlings_outside(ground, less, squares) >= seedlings_outside(ground, more, squares)
+}
+
+// The survivors are the seedlings outside the frost, and frost doesn't change how many are needed.
+pub proof fn counts_agree(night: Night, other: Night) {
+  require night.ground == other.ground
+  claim night.survivors() == seedlings_outside(night.ground, night.frost, square_count)
+  claim night.survivors_needed() == other.survivors_needed()
+
+  counts_agree_up_to(night, other, square_count)
+}
+
+proof fn counts_agree_up_to(night: Night, other: Night, squares: Int) {
+  require night.ground == other.ground
+  claim seedling_count(night, false, squares)
+    == seedlings_outside(night.ground, night.frost, squares)
+  claim seedling_count(night, false, squares) + seedling_count(night, true, squares)
+    == seedling_count(other, false, squares) + seedling_count(other, true, squares)
+}
