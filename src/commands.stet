@@ -63,6 +63,8 @@ pub spec fn heads(night: Night, move: Move, direction: Direction, distance: Int)
 
 // An order that can't be obeyed still gives a move, so that the rules can say why they refuse it.
 pub fn Order.to_move(self, night: Night) -> Move {
+  claim never panics
+  claim terminates
   claim (result is :wait) == (self is :wait)
   claim if self is :knit(some(distance)) { result == :knit(distance) }
   claim if self is :go(direction, some(distance)) { heads(night, result, direction, distance) }

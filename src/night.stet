@@ -110,6 +110,7 @@ spec fn extends(before: [Square], after: [Square], direction: Direction, distanc
 pub fn Night.after_move(self, move: Move) -> Night {
   require @to_move is :lamb and not @is_dawn()
   proved require @to_move is :lamb and @turns_left > 0
+  claim never panics
   claim succeeds == is_allowed(self, move)
   claim if succeeds { result.frost == @frost and result.ground == @ground }
   claim if succeeds {
@@ -118,6 +119,12 @@ pub fn Night.after_move(self, move: Move) -> Night {
 
   claim if succeeds and move is :run(direction, distance) {
     distance <= dash(@stitches) and extends(@strand, result.strand, direction, distance)
+  }
+
+  claim if succeeds and move is :run(direction, distance) {
+    every steps in 1..=distance {
+      board.along(@lamb(), direction, steps) == result.strand[@strand.size - 1 + steps]
+    }
   }
 
   claim if move is :knit(distance) {
