@@ -16,6 +16,17 @@ test "pruning never costs Frost its best spread" (picks: List<(u8, u8)>) {
   expect score(chosen) + plain_value(chosen, 2) == worths.max()
 }
 
+// A plain search six deep is only quick enough in a cramped garden.
+test "nor does it at the depth that the game plays" {
+  set_time_limit(120s)
+  start = night_in("P.*..B\n##.#.#\n##@..D")
+  night = start.after_move(start.lamb_moves()[each(0..4)])
+  worths = successors(night).map(next => score(next) + plain_value(next, 5))
+  chosen = night.after_spread(decide(night).choice)
+  expect worths.min() != worths.max()
+  expect score(chosen) + plain_value(chosen, 5) == worths.max()
+}
+
 test "Frost takes a seedling that's within reach" {
   night = night_in(".*P.\n....\n...@").after_move(:wait)
   expect decide(night).choice == square("c1")

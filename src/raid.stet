@@ -19,6 +19,8 @@ const cost_of_a_turn = 30
 data Field { open: Squares, seedlings: Squares, turns: Int }
 
 pub fn score(night: Night) -> Int {
+  claim result >= 0
+
   var open: Squares = 0, frost: Squares = 0, seedlings: Squares = 0
   for square in 0..square_count {
     if night.frost[square] { frost |= only(square) }

@@ -14,3 +14,12 @@ test "a raid is planned exactly when the forecast has a seedling in reach" (pick
   is_one_in_reach = forecast.seedlings_out_of_reach(night) < night.survivors()
   expect (score(night) > frozen_worth * night.casualties()) == is_one_in_reach
 }
+
+test "a square's bits spread to the squares that touch it, and never round an edge" {
+  for from in 0..square_count {
+    for to in 0..square_count {
+      is_beside = board.direction_to(from, to) is not none
+      expect ((around(only(from)) & only(to)) != 0) == is_beside
+    }
+  }
+}
