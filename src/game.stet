@@ -53,7 +53,11 @@ spec fn frosted(night: Night) -> Int { night.frost.count(is_frozen => is_frozen)
 // It's midnight in the garden with this number, or else there's no such garden.
 spec fn has_visited(game: Game, number: Int, reply: Reply) -> Bool {
   if not 1 <= number <= 6 { return reply is :refused(_) }
-  reply is :lines(_) and Int(game.garden) == number - 1 and game == Game.new(game.garden)
+  reply is :lines(_)
+    and Int(game.garden) == number - 1
+    and game.night == game.garden.at_midnight()
+    and game.night.stitches == 24
+    and game.night.turns_left == 12
 }
 
 pub fn Game.respond(edit self, line: Str) -> Reply {

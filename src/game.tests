@@ -1,3 +1,4 @@
+import ./board
 import ./fixtures
 
 fn Game.say(edit self, line: Str) -> Text {
@@ -14,6 +15,24 @@ test "a refused move says why, and takes no turn" {
   expect game.say("knit") == "You only have 0 on the ground to knit up."
   expect game.say("baa").starts_with("That isn't something a lamb can do.")
   expect game.night.turns_left == 12
+}
+
+test "a blocked run names what's in the way" {
+  (plan, reason) = each(
+    ("..........@", "You would run into the garden wall."),
+    ("@#", "There's a stone in the way."),
+    ("@P", "You would trample a seedling."),
+    ("@*", "You can't run over frost."),
+  )
+  var game = Game { garden: :nursery_row, night: fixtures.night_in(plan) }
+  expect game.say("e") == reason
+}
+
+test "Frost passes when it's shut in" {
+  var game = Game { garden: :nursery_row, night: fixtures.night_in("*@.P") }
+  game.play_and_check(["e", "wait"])
+  expect game.say("sleep")
+    .contains("and sleep.\nFrost feels along the wool, and finds nowhere to go.\n\n")
 }
 
 test "knitting brings parts back" {
@@ -194,10 +213,25 @@ fn expect_true_page(page: Str, shown: Night) {
   }
 }
 
+// How the news should begin, going by where the lamb went and how many stitches that took.
+fn told_move(from: Int, to: Int, spent: Int) -> Text {
+  if spent == 0 { return "\nYou keep still.\n" }
+  if spent < 0 { return "\nYou knit up {-spent} stitch" }
+  way = match (to - from) / spent {
+    -11 => "north"
+    1 => "east"
+    11 => "south"
+    else => "west"
+  }
+
+  "\nYou run {spent} {way}."
+}
+
 // Types each line, and checks the page that it prints against the one before.
 fn Game.play_and_check(edit self, typed: [Str]) {
   var before = printed_squares(@say("look"))
   for line in typed {
+    (from, stitches) = (@night.lamb(), @night.stitches)
     :lines(lines) = @respond(line) else {
       expect printed_squares(@say("look")) == before
       continue
@@ -206,12 +240,16 @@ fn Game.play_and_check(edit self, typed: [Str]) {
     page = lines.join("\n")
     after = printed_squares(page)
     expect_true_page(page, @night)
+    expect page.contains(told_move(from, @night.lamb(), stitches - @night.stitches))
 
     var spreads = 0
     for at, cell in after {
       if shows_frost(before[at]) { expect shows_frost(cell) }
       if shows_frost(cell) and not shows_frost(before[at]) {
         spreads += 1
+        is_seedling = cell[1].is_letter()
+        expect page.contains("{if is_seedling { "at" } else { "spreads to" }} {board.name(at)}.\n")
+        expect is_seedling or cell == ">*<"
         sides = [
           at - 11,
           at + 11,

@@ -23,3 +23,18 @@ test "a night is played from the rules to the sowing instructions" with scenario
 test "nothing is read after quit" with scenarios {
   expect not transcript("quit\ne\n").contains("You run")
 }
+
+test "each line is answered once and in order, however it ends" with scenarios {
+  set_time_limit(120s)
+  typed = ["baa", "", "e 9", "E", "look", "garden 4", "w 3", "help", "knit"]
+  var game = Game.new(:nursery_row), expected = game.opening()
+  for line in typed {
+    match game.respond(line) {
+      :lines(lines) => expected.append(lines)
+      :refused(reason) => expected.push(reason)
+      :goodbye => panic("nothing here quits")
+    }
+  }
+
+  expect transcript(typed.join(each("\n", "\r\n"))) == expected.join("\n") + "\nGood night, lamb.\n"
+}
