@@ -41,6 +41,11 @@ test "knitting brings parts back" {
   expect game.say("w").contains("You knit up 3 stitches. You get back your tail.")
 }
 
+test "a run tells every part that it costs" {
+  var game = Game { garden: :nursery_row, night: fixtures.night_with(18) }
+  expect game.say("e 3").contains("You run 3 east. You lose an ear and a hind leg.\n")
+}
+
 test "news that's too long for a line goes on to the next" {
   var game = Game.new(:nursery_row)
   for line in ["w 2", "n", "e", "e", "e", "s", "w"] { _ = game.say(line) }
@@ -114,10 +119,12 @@ test "the player can move between gardens, and start again" {
 }
 
 test "typing what the almanac prints wins the garden" {
-  var game = Game.new(each(Garden.all))
+  garden = each(Garden.all)
+  var game = Game.new(garden)
   for word in game.say("almanac").lines()[1].split(',') { _ = game.say(word) }
   expect game.say("look").contains("Enough are out of Frost's reach.")
   expect game.say("sleep").contains("YOU WIN.")
+  expect game.say("look").contains("Type next") == (garden is not :long_border)
 }
 
 // Frost has a corridor of 12 or 13 squares to the pea, and 12 turns to go.

@@ -1,4 +1,5 @@
 import ./fixtures { night_after, night_from_picks, night_in, square }
+import ./night { Move, Stitches }
 
 test "the plan shows the strand, the frost, and what's sheltered" {
   start = night_in("*R.@..#....\n....P......\n...........")
@@ -19,4 +20,36 @@ test "the contents say how near Frost is to each seedling" {
 
 test "a turn fits in 80 columns" (garden: Garden, picks: List<(u8, u8)>) {
   expect draw(garden, night_from_picks(picks), none).all(line => line.char_count() <= 80)
+}
+
+test "the panel shows the lamb at its real size" {
+  stitches = each(1..=24)
+  page = draw(:nursery_row, fixtures.night_with(stitches), none)
+  for index, row in portrait.draw(stitches) {
+    expect page[3 + index].ends_with(if row.is_empty() { "│" } else { "│  {row}" })
+  }
+
+  expect page[13].ends_with("│  {"v".repeat(stitches)}{"~".repeat(24 - stitches)}")
+}
+
+test "the panel names the latest loss" {
+  (stitches, loss) = each((22, "your tail"), (18, "a haunch"), (16, "an ear"), (1, "your face"))
+  expect lamb_panel(fixtures.night_with(stitches)).last() == "Latest loss: {loss}"
+}
+
+expect season(night_after(night_in("@"), List.filled(5, Move.wait)))
+  == "midnight ██████████░░░░░░░░░░░░░░ dawn"
+
+test "the strand is drawn unbroken, with no loose ends" (stitches: Stitches, seed: u64) {
+  strand = fixtures.unravelled(stitches, seed).strand
+  for index, at in strand {
+    joined = [index - 1, index + 1].filter_map(other => try strand.get(other) - at)
+    [left, middle, right] = wool_cell(strand, index).char_list() else panic("a cell is 3 wide")
+    expect (left == '─') == joined.has(-1) and (right == '─') == joined.has(1)
+    if 0 < index < strand.size - 1 {
+      for (step, shapes) in [(-11, "│╰╯"), (1, "─╰╭"), (11, "│╭╮"), (-1, "─╯╮")] {
+        expect shapes.contains("{middle}") == joined.has(step)
+      }
+    }
+  }
 }

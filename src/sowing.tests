@@ -29,3 +29,5 @@ test "the cost can be told for a lamb of any size" {
   stitches = each(1..=fleece)
   expect entry("Mulch", cost(stitches)).all(line => line.char_count() <= width)
 }
+
+expect closing_words("@...", :run(:east, 3)).contains("Aftercare Tuck in the loose end.")
