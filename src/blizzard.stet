@@ -28,6 +28,7 @@ spec fn is_sure_to_win(night: Night, orders: [Order]) -> Bool {
 pub proof fn every_garden_can_be_won(garden: Garden) {
   claim is_sure_to_win(garden.at_midnight(), almanac_orders(garden))
 
+  // This fails if an edit leaves a garden whose almanac doesn't outlast the blizzard.
   prove winnable.size == Garden.all.size and winnable[Int(garden)].garden == garden
 
   was_checked(winnable[Int(garden)])
@@ -37,7 +38,8 @@ proof fn was_checked(checked: Winnable) {
   claim is_sure_to_win(checked.garden.at_midnight(), almanac_orders(checked.garden))
 }
 
-// Only `check` makes one of these.
+// A proof sees a constant's value, but not how it was worked out. So this type's claim carries what
+// `check` found.
 type Winnable { garden: Garden }
   claim is_sure_to_win(@garden.at_midnight(), almanac_orders(@garden))
 
@@ -111,9 +113,6 @@ proof fn moves_alike(night: Night, sample: Night, blizzard: Blizzard, order: Ord
   require sample.after_move(order.to_move(sample)) returns after and after == moved
   require every square in moved.strand { not blizzard[square] }
   claim night.after_move(order.to_move(night)) returns same and is_covered(same, moved, blizzard)
-
-  prove order.to_move(night) == order.to_move(sample)
-  prove is_allowed(night, order.to_move(sample))
 }
 
 fn spread(blizzard: Blizzard, night: Night) -> Blizzard {

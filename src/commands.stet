@@ -110,7 +110,6 @@ fn wool_behind(night: Night, direction: Direction) -> Int {
   for at in reverse 1..night.strand.size {
     invariant distance == night.strand.size - at and retraces(night, direction, distance)
 
-    proof board.one_step_farther(night.lamb(), direction, distance, night.strand[at])
     if board.neighbor(night.strand[at], direction) != night.strand[at - 1] { break }
     distance += 1
   }

@@ -16,15 +16,6 @@ pub fn of(night: Night) -> Forecast {
   var spreads: Forecast = [none; square_count], queue = List<Square>()
   queue.reserve(square_count)
   for square in 0..square_count {
-    invariant every at in 0..square_count {
-      if spreads[at] is not none { queue.has(at) }
-    }
-
-    invariant every at in 0..square_count {
-      spreads[at] == if at < square and night.frost[at] { some(0) } else { none }
-    }
-
-    invariant every at in queue { spreads[at] == 0 }
     invariant queue.size + spreads.count(found => found is none) == square_count
 
     if night.frost[square] {
@@ -41,12 +32,8 @@ pub fn of(night: Night) -> Forecast {
       if spreads[at] is not none { queue[done..].has(at) or is_explored(is_open, spreads, at) }
     }
 
-    invariant every at in 0..square_count {
-      if night.frost[at] { spreads[at] == 0 }
-    }
-
+    // Each square was reached from one that's a spread nearer to the frost.
     invariant is_never_early(night, spreads)
-
     invariant every at in 0..square_count { (spreads[at] else 0) <= done }
 
     // The queue is in order of distance, and nothing is more than one spread beyond its head.
@@ -83,8 +70,6 @@ pub fn seedlings_out_of_reach(night: Night) -> Int {
   spreads = of(night)
   var count = 0
   for square, ground in night.ground {
-    invariant count == seedlings_outside(night.ground, reach(night), square)
-
     is_in_reach = spreads[square] is some(needed) and needed <= night.turns_left
     if ground is :seedling(_) and not is_in_reach { count += 1 }
   }

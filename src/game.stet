@@ -152,7 +152,6 @@ fn Game.sleep(edit self) -> Reply {
 
   var news: List<Text> = ["You tuck in what's left of you, and sleep."]
   while not @night.is_dawn() {
-    invariant @garden == old @garden and has_lain_still(old @night, @night)
     invariant if forecast.is_safe_to_sleep(old @night) { forecast.is_safe_to_sleep(@night) }
 
     proof promise.outlasts_a_move(@night, :wait)

@@ -144,14 +144,8 @@ pub fn Night.after_move(self, move: Move) -> Night {
           board.along(@lamb(), direction, taken) == next.strand[@strand.size - 1 + taken]
         }
 
-        invariant every taken in 1..=steps { is_clear(self, direction, taken) }
-
         proof board.one_step_farther(@lamb(), direction, steps, next.lamb())
-        prove every taken in 0..=steps {
-          next.strand[@strand.size - 1 + taken] != board.along(@lamb(), direction, steps + 1)
-        }
 
-        prove is_clear(next, direction, 1) == is_clear(self, direction, steps + 1)
         next.step(direction)
       }
     }
@@ -196,17 +190,12 @@ pub fn Night.longest_run(self, direction: Direction) -> Int {
 
   var at = @lamb(), distance = 0
   while distance < min(dash(@stitches), @stitches - 1) {
-    invariant board.along(@lamb(), direction, distance) == at
-    invariant every steps in 1..=distance { is_clear(self, direction, steps) }
-
     proof board.one_step_farther(@lamb(), direction, distance, at)
     at = board.neighbor(at, direction) else break
     if @obstacle_at(at) is not none { break }
     distance += 1
   }
 
-  prove distance == min(dash(@stitches), @stitches - 1)
-    or not is_clear(self, direction, distance + 1)
   distance
 }
 

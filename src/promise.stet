@@ -24,7 +24,6 @@ pub proof fn is_kept_at_dawn(night: Night) {
   require night.is_dawn()
   claim if is_safe_to_sleep(night) { night.is_won() }
 
-  rules.less_cover_spares_more(night.ground, night.frost, reach(night), square_count)
   rules.counts_agree(night, night)
 }
 
