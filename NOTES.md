@@ -11,7 +11,9 @@
 4. Frost plays by the printed rules: one square a turn, next to frost, and never onto wool, a stone or me.
 5. A seedling that I've looped stays safe for as long as I leave the loop there.
 6. Every garden can be won, and I win exactly when most of its seedlings see the dawn.
-7. A move that I can't make, or a line that the game doesn't understand, costs me nothing.
+7. A move that I can't make, or a line that the game doesn't understand, costs me nothing. Nor does asking for a page.
+8. A move that I type is one move of mine and one of Frost's. Sleeping leaves my wool as it lies.
+9. If the game says that I can sleep, and I do, I win.
 
 ## Other rules that a player would notice
 - The lamb moves first. Its dash is set by its size at the start of the turn, and limits knitting too.

@@ -50,20 +50,38 @@ This wins the first garden:
 
 ## What's proved
 These hold for the state of the game, whatever is played.
+
+**The lamb**
 - The wool on the lamb and on the ground always adds up to 24, and at least one stitch is on the lamb.
-- The wool is one unbroken strand that never crosses itself, on bare soil with no frost. A run only adds a straight line to its end, and knitting only takes from its end. Neither goes beyond the lamb's dash, which never shrinks as the lamb does.
+- The wool is one unbroken strand that never crosses itself, on bare soil with no frost. A run only adds a straight line to its end, and knitting only takes from its end.
+- A move is made exactly when the printed rules allow it. The dash is 3 squares, and 1 more for every 6 stitches spent.
+- A direction takes the lamb that way, by the number given, or else as far as it may go.
+
+**Frost**
 - Each move of Frost's takes exactly one square that touches frost, and never a stone, wool or the lamb. It passes only if it has no such square.
-- A square that the game finds to be sheltered stays free of frost for as long as the lamb doesn't knit.
+- Its search weighs every lawful move of both sides and no other. At any depth, it picks a spread that plain minimax rates best, by Frost's own score for a position.
+
+**A turn**
+- A move that's allowed is exactly one move of the lamb's, and then the spread that Frost chooses by looking three turns ahead.
+- `sleep` lasts until dawn, and leaves the wool as it lies. Frost gains at most a square a turn.
+- `look`, `help`, `almanac`, `gardens` and any line that's refused change nothing. `again`, `next` and `garden 3` start the right garden at midnight, if there is one.
+
+**Shelter and winning**
+- Every loop is found, and Frost's distance from each square is exact. A sheltered square stays free of frost until the lamb knits up part of its loop.
 - A night is won exactly when it's dawn and more seedlings are alive than frozen.
-- A line that's refused changes nothing.
+- If the prompt is "Enough are out of Frost's reach", `sleep` wins. Enough stay out of reach after any run or wait, whatever Frost does.
+- Every garden can be won, whatever Frost does. None of the almanac's moves is refused, and waiting after them wins. This proof relies on a check of the six gardens that the build runs, so a new garden needs an almanac that passes it.
+
+The proofs start once a line has been read as a command, and stop before anything is drawn. They're about calls that finish, and don't rule out every crash.
 
 ## What's only tested
-- Every garden can be won. The almanac's way is played against Frost, and against a blizzard that spreads every way at once, and so covers all that any Frost could do. Sleeping through the night loses every garden.
-- The packet, the portrait and the sowing instructions show the true state of the game.
-- Every loop is found, "3 away" is the right distance, and a run with nothing in its way is allowed.
-- Frost's search picks what a plain minimax would.
+- Each word is read as the right command, each plan is laid out as it's written, and each line gets one answer.
+- The packet, the portrait, the news and the sowing instructions show the true state of the game, in 80 columns. Generated games check that from midnight, and from a lamb that's nearly spent.
+- The almanac prints the way that was proved, and typing it wins.
+- `sleep` plays just as waiting each turn would.
+- Frost's score for a position is a sensible one, and sleeping through the night loses every garden.
 
-That the lamb only moves in its own turn, and never after dawn, is checked on every move.
+That text fits inside the packet's frame is checked each time that it's drawn.
 
 ## The code
-src/night.stet has the rules, and is the place to start. src/frost.stet and src/raid.stet are Frost's mind, src/gardens.stet has the layouts, and src/game.stet turns typed lines into printed ones.
+src/night.stet has the rules, and is the place to start. src/frost.stet and src/raid.stet are Frost's mind, src/gardens.stet has the layouts, and src/game.stet turns typed lines into printed ones. src/promise.stet proves that it's safe to sleep, and src/blizzard.stet that every garden can be won. Neither runs during a game.
