@@ -1,5 +1,4 @@
 // Where Frost could get to, and how soon, if the wool stayed as it lies.
-import arrays
 import ./board { Direction, Square, square_count, touches }
 import ./night { Distance, Move, Night, is_lawful, seedlings_outside }
 
@@ -60,7 +59,16 @@ pub fn is_safe_to_sleep(night: Night) -> Bool {
 
 // The squares that Frost could have by dawn.
 pub spec fn reach(night: Night) -> [Bool; square_count] {
-  arrays.map(of(night), spreads => spreads is some(needed) and needed <= night.turns_left)
+  claim every square in 0..square_count {
+    result[square] == (of(night)[square] is some(needed) and needed <= night.turns_left)
+  }
+
+  var is_in_reach = [false; square_count]
+  for square in 0..square_count {
+    is_in_reach[square] = of(night)[square] is some(needed) and needed <= night.turns_left
+  }
+
+  is_in_reach
 }
 
 // Counts the seedlings that Frost can't reach, or can't reach before dawn.
