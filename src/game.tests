@@ -73,6 +73,15 @@ test "there are no moves after dawn" {
   expect game.say(each("n", "wait", "sleep")).starts_with("The night is over.")
 }
 
+test "a move after a lost night is refused in 80 columns" {
+  var game = Game.new(:nursery_row)
+  _ = game.say("sleep")
+  expect game.say("e").lines() == [
+    "The night is over. Type again to try once more, almanac for a way to win,",
+    "gardens, or quit.",
+  ]
+}
+
 test "asking for a page takes no turn" {
   var game = Game.new(:nursery_row)
   _ = game.say("e")
