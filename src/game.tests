@@ -1,13 +1,19 @@
 import ./board
 import ./fixtures
 
-fn Game.say(edit self, line: Str) -> Text {
-  match @respond(line) {
+// Every reply that these tests see comes through here, and has to fit the screen.
+fn printed(reply: Reply) -> Text {
+  text: Text = match reply {
     :lines(lines) => lines.join("\n")
     :refused(reason) => reason
     :goodbye => ""
   }
+
+  expect text.lines().filter(line => line.char_count() > 80) == []
+  text
 }
+
+fn Game.say(edit self, line: Str) -> Text { printed(@respond(line)) }
 
 test "a refused move says why, and takes no turn" {
   var game = Game.new(:nursery_row)
@@ -63,6 +69,38 @@ test "the reply to any move, by a lamb of any size, fits in 80 columns" {
     for distance in 1..=7 {
       var game = Game { garden: :nursery_row, night }
       expect game.say("{word} {distance}").lines().all(line => line.char_count() <= 80)
+    }
+  }
+}
+
+test "the rules that open the game fit in 80 columns" {
+  _ = printed(:lines(Game.new(:nursery_row).opening()))
+}
+
+// Plays a night through, and keeps the game as it stands each time that it has a new prompt.
+fn stages_of(garden: Garden, way: Str) -> List<Game> {
+  var game = Game.new(garden)
+  var stages: List<Game> = [game]
+  words = way.words().list()
+  for turn in 0..12 {
+    _ = game.say(words.get(turn) else "wait")
+    if stages.all(stage => stage.prompt() != game.prompt()) { stages.push(game) }
+  }
+
+  stages
+}
+
+test "the reply to any command, at any stage of a night won or lost, fits in 80 columns" {
+  set_time_limit(120s)
+  garden = each(Garden.all)
+  stages = stages_of(garden, each(garden.almanac, ""))
+  expect stages[stages.size - 1].night.is_dawn()
+  for stage in stages {
+    for word in "n e s w knit wait sleep look help almanac again next garden quit baa".words() {
+      for number in ["", "1", "99"] {
+        var game = copy stage
+        _ = game.say("{word} {number}")
+      }
     }
   }
 }
@@ -248,12 +286,13 @@ fn Game.play_and_check(edit self, typed: [Str]) {
   var before = printed_squares(@say("look"))
   for line in typed {
     (from, stitches) = (@night.lamb(), @night.stitches)
-    :lines(lines) = @respond(line) else {
+    reply = @respond(line)
+    page = printed(reply)
+    if reply is not :lines(_) {
       expect printed_squares(@say("look")) == before
       continue
     }
 
-    page = lines.join("\n")
     after = printed_squares(page)
     expect_true_page(page, @night)
     expect page.contains(told_move(from, @night.lamb(), stitches - @night.stitches))
