@@ -25,7 +25,7 @@
 - Frost has no randomness, so the same moves get the same answers.
 - A night goes on until dawn even when it can no longer be won.
 - `sleep` tells each of Frost's moves, but only prints the garden at dawn.
-- No line is wider than 80 columns. News that would be goes on to a second line.
+- No line is wider than 80 columns. News or a refusal that would be goes on to a second line.
 - Every garden is open from the start, and nothing is saved between runs.
 - Commands may be in either case. `north`, `up`, `k`, `back`, `z`, `rules`, `?`, `q` and the like work too.
 - The end of the input is the same as `quit`. The exit code is 0 whoever won.

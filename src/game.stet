@@ -15,7 +15,7 @@ import ./sowing
 const screen_width = 80
 const you_can_sleep = "Enough are out of Frost's reach. You can sleep, save more, or dare to knit."
 
-pub type Reply = lines(List<Text>) | refused(Text) | goodbye
+pub type Reply = lines(List<Text>) | refused(List<Text>) | goodbye
 
 pub type Game { garden: Garden, night: Night, newest_frost: Square? = none }
   // Frost has always had its one answer by the time that the player is asked again.
@@ -106,9 +106,9 @@ pub fn Game.respond(edit self, line: Str) -> Reply {
   claim if asked is some(:garden(number)) { has_visited(self, number, result) }
 
   command = commands.parse(line)
-    else return :refused("That isn't something a lamb can do. Try n, e 2, knit, wait or help.")
+    else return refuse("That isn't something a lamb can do. Try n, e 2, knit, wait or help.")
   match command {
-    :order(_) | :sleep if @night.is_dawn() => :refused("The night is over. {@prompt()}")
+    :order(_) | :sleep if @night.is_dawn() => refuse("The night is over. {@prompt()}")
     :order(order) => @obey(order)
     :sleep => @sleep()
     :look => :lines(@view([]))
@@ -122,10 +122,13 @@ pub fn Game.respond(edit self, line: Str) -> Reply {
   }
 }
 
+fn refuse(reason: Str) -> Reply { :refused(wrap(reason)) }
+fn wrap(text: Str) -> List<Text> { paper.paragraph("", text, screen_width) }
+
 // Starts a new night, with the lamb whole again.
 fn Game.visit(edit self, number: Int) -> Reply {
   garden = Garden.from_number(number)
-    else return :refused("There are only {Garden.all.size} gardens. Type gardens to see them.")
+    else return refuse("There are only {Garden.all.size} gardens. Type gardens to see them.")
   self = Game.new(garden)
   :lines(@view([]))
 }
@@ -136,9 +139,7 @@ fn Game.obey(edit self, order: Order) -> Reply {
   proved require not @night.is_dawn()
 
   move = order.to_move(@night)
-  moved = @night.after_move(move) catch reason {
-    return :refused(narration.refusal(reason, @night))
-  }
+  moved = @night.after_move(move) catch reason { return refuse(narration.refusal(reason, @night)) }
 
   lambs_news = narration.lambs_move(move, @night, moved)
   frosts_news = @let_frost_answer(moved)
@@ -177,13 +178,13 @@ fn Game.let_frost_answer(edit self, moved: Night) -> Text {
 fn Game.view(self, news: [Text]) -> List<Text> {
   var lines: List<Text> = [""]
   lines.append(packet.draw(@garden, @night, @newest_frost))
-  for item in news { lines.append(paper.paragraph("", item, screen_width)) }
+  for item in news { lines.append(wrap(item)) }
   if @night.is_dawn() {
     lines.push("")
     lines.append(sowing.instructions(@garden, @night))
   }
 
-  lines.push(@prompt())
+  lines.append(wrap(@prompt()))
   lines
 }
 

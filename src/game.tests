@@ -4,8 +4,7 @@ import ./fixtures
 // Every reply that these tests see comes through here, and has to fit the screen.
 fn printed(reply: Reply) -> Text {
   text: Text = match reply {
-    :lines(lines) => lines.join("\n")
-    :refused(reason) => reason
+    :lines(lines) | :refused(lines) => lines.join("\n")
     :goodbye => ""
   }
 

@@ -13,8 +13,7 @@ fn play() {
   for line in game.opening() { Console.print(line) }
   while input.read_line() is some(typed) {
     match game.respond(typed.utf8_lossy()) {
-      :lines(lines) => for line in lines { Console.print(line) }
-      :refused(reason) => Console.print(reason)
+      :lines(lines) | :refused(lines) => for line in lines { Console.print(line) }
       :goodbye => break
     }
   }

@@ -30,8 +30,7 @@ test "each line is answered once and in order, however it ends" with scenarios {
   var game = Game.new(:nursery_row), expected = game.opening()
   for line in typed {
     match game.respond(line) {
-      :lines(lines) => expected.append(lines)
-      :refused(reason) => expected.push(reason)
+      :lines(lines) | :refused(lines) => expected.append(lines)
       :goodbye => panic("nothing here quits")
     }
   }
