@@ -1,5 +1,6 @@
 import ./board
 import ./fixtures
+import ./plants
 
 // Every reply that these tests see comes through here, and has to fit the screen.
 fn printed(reply: Reply) -> Text {
@@ -20,6 +21,13 @@ test "a refused move says why, and takes no turn" {
   expect game.say("knit") == "You only have 0 on the ground to knit up."
   expect game.say("baa").starts_with("That isn't something a lamb can do.")
   expect game.night.turns_left == 12
+}
+
+test "a refusal gives the lamb's real dash, and the wool that it really has out" {
+  spent = each(0..24)
+  var game = Game { garden: :nursery_row, night: fixtures.night_with(24 - spent) }
+  expect game.say("e 99") == "At your size you can only go {3 + spent / 6} squares in a turn."
+  expect game.say("knit 99") == "You only have {spent} on the ground to knit up."
 }
 
 test "a blocked run names what's in the way" {
@@ -164,6 +172,15 @@ test "the player can move between gardens, and start again" {
   expect game.say(each("next", "garden 7")).starts_with("There are only 6 gardens.")
 }
 
+test "the packet and the sowing instructions name the garden that was asked for" {
+  number = each(1..=6)
+  title = Garden.all[number - 1].title
+  var game = Game.new(:nursery_row)
+  heading = game.say("garden {number}").lines()[2]
+  expect heading.contains(title.upper_ascii()) and heading.contains("No. {number} ")
+  expect game.say("sleep").contains("{title} │")
+}
+
 test "typing what the almanac prints wins the garden" {
   garden = each(Garden.all)
   var game = Game.new(garden)
@@ -301,9 +318,12 @@ fn Game.play_and_check(edit self, typed: [Str]) {
       if shows_frost(before[at]) { expect shows_frost(cell) }
       if shows_frost(cell) and not shows_frost(before[at]) {
         spreads += 1
-        is_seedling = cell[1].is_letter()
-        expect page.contains("{if is_seedling { "at" } else { "spreads to" }} {board.name(at)}.\n")
-        expect is_seedling or cell == ">*<"
+        if plants.Plant.from_letter(cell.upper_ascii()[1]) is some(plant) {
+          expect page.contains("freezes the {plant.name} at {board.name(at)}.\n")
+        } else {
+          expect page.contains("spreads to {board.name(at)}.\n") and cell == ">*<"
+        }
+
         sides = [
           at - 11,
           at + 11,

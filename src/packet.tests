@@ -12,6 +12,14 @@ test "the plan shows the strand, the frost, and what's sheltered" {
   ]
 }
 
+test "the margins give each square the name that the news uses" {
+  night = fixtures.night_in_the_open()
+  plan = sowing_plan(night, forecast.of(night), none)
+  for at in 0..square_count {
+    expect board.name(at) == "{Char(plan[0][5 + 3 * (at % 11)])}{Char(plan[2 + at / 11][1])}"
+  }
+}
+
 test "the contents say how near Frost is to each seedling" {
   night = night_after(night_in("*R.C@P"), [:wait])
   expect contents(night, forecast.of(night)).map(line => line.trim_end())

@@ -1,9 +1,13 @@
 import ./fixtures { night_after, night_in }
 import ./night { Move }
 
-fn closing_words(plan: Str, first_move: Move) -> Text {
-  night = night_after(night_in(plan), [first_move] + List.filled(11, Move.wait))
+fn words_at_dawn(start: Night) -> Text {
+  night = night_after(start, List.filled(start.turns_left, Move.wait))
   instructions(:nursery_row, night).join(" ").replace("│", "").words().list().join(" ")
+}
+
+fn closing_words(plan: Str, first_move: Move) -> Text {
+  words_at_dawn(night_after(night_in(plan), [first_move]))
 }
 
 test "a win tells what grew, what didn't, and what it cost" {
@@ -31,3 +35,9 @@ test "the cost can be told for a lamb of any size" {
 }
 
 expect closing_words("@...", :run(:east, 3)).contains("Aftercare Tuck in the loose end.")
+
+test "the cost and the aftercare are those of the lamb that saw the dawn" {
+  stitches = each(1..=fleece)
+  expect words_at_dawn(fixtures.night_with(stitches))
+    .contains("Mulch {cost(stitches)} Aftercare {aftercare(stitches)}")
+}
