@@ -59,7 +59,7 @@ These hold for the state of the game, whatever is played.
 
 **Frost**
 - Each move of Frost's takes exactly one square that touches frost, and never a stone, wool or the lamb. It passes only if it has no such square.
-- Its search weighs every lawful move of both sides and no other. At any depth, it picks a spread that plain minimax rates best, by Frost's own score for a position.
+- Its search chooses as well as if it had tried every lawful move of both sides, at any depth. It picks the spread with the highest sum of two scores: one for a lamb that keeps still, and one for a lamb that plays its best. That isn't always the spread that does most against the lamb's best play.
 
 **A turn**
 - A move that's allowed is exactly one move of the lamb's, and then the spread that Frost chooses by looking three turns ahead.
@@ -76,12 +76,13 @@ The proofs start once a line has been read as a command, and stop before anythin
 
 ## What's only tested
 - Each word is read as the right command, each plan is laid out as it's written, and each line gets one answer.
-- The packet, the portrait, the news and the sowing instructions show the true state of the game, in 80 columns. Generated games check that from midnight, and from a lamb that's nearly spent.
+- The packet, the portrait, the news and the sowing instructions show the true state of the game. Generated games check that from midnight, and from a lamb that's nearly spent.
+- Every reply fits in 80 columns. Each command is tried in each garden, at each stage of a night that's won and of one that's lost.
 - The almanac prints the way that was proved, and typing it wins.
 - `sleep` plays just as waiting each turn would.
-- Frost's score for a position is a sensible one, and sleeping through the night loses every garden.
+- Frost's score for a position counts the seedlings that it has frozen, and those that it could reach by dawn. Sleeping through the night loses every garden.
 
-That text fits inside the packet's frame is checked each time that it's drawn.
+That text fits inside the packet's frame is checked each time that it's drawn, and the game stops if it doesn't. The tests draw every garden, so they'd catch a new name that's too long.
 
 ## The code
 src/night.stet has the rules, and is the place to start. src/frost.stet and src/raid.stet are Frost's mind, src/gardens.stet has the layouts, and src/game.stet turns typed lines into printed ones. src/promise.stet proves that it's safe to sleep, and src/blizzard.stet that every garden can be won. Neither runs during a game.
