@@ -1,20 +1,25 @@
 # Notes
 
 ## Open questions about the spec
-- **Is "every garden can be won" against this Frost, or against any?** We take the harder reading: each garden has a way to win whatever Frost does.
-- **Does a seedling have to be looped to count as saved?** We say no. Any seedling that isn't frozen at dawn is saved, so a lamb may knit itself back up once Frost has too little night left. In The Two Gates, `wait`, `wait`, `w 3`, four more waits, `knit 3` and `sleep` wins at no cost in wool. The other reading would count only the seedlings that are snug at dawn.
-- **May a feint beat Frost?** We say yes, since the spec only asks that it thinks several moves ahead. Frost will spend turns on a raid that the lamb then blocks, so the last and hardest garden, The Long Border, is won by `e 3`, `e 1`, `e 2` and `sleep`, with nothing looped. To stop that would take a tighter layout or a stronger Frost.
+None.
 
 ## What must always hold
+These hold in the six gardens and in the 999 wild ones.
+
 1. The wool on me and the wool on the ground always add up to the same length.
 2. My wool is one unbroken strand, from the peg to me.
 3. My last stitch can never be spent.
 4. Frost plays by the printed rules: one square a turn, next to frost, and never onto wool, a stone or me.
 5. A seedling that I've looped stays safe for as long as I leave the loop there.
-6. Every garden can be won, and I win exactly when most of its seedlings see the dawn.
+6. Every garden can be won against any Frost: none of its almanac's moves is refused, and sleeping after them wins. I win exactly when most of its seedlings see the dawn.
 7. A move that I can't make, or a line that the game doesn't understand, costs me nothing. Nor does asking for a page.
 8. A move that I type is one move of mine and one of Frost's. Sleeping leaves my wool as it lies.
 9. If the game says that I can sleep, and I do, I win.
+10. Every number from 1 to 999 gives a wild garden within two seconds, and always the same one, whatever was played before.
+11. Wild gardens 1 to 333 are Hardy, with 3 seedlings and 2 squares of frost. 334 to 666 are Half-hardy, with 5 and 3, and 667 to 999 are Tender, with 7 and 4.
+12. At midnight a wild garden has two to eight stones, and no plant twice. All its frost lies beside the wall. No seedling is snug or frozen, and each is at least 3 away. I can run in at least two directions.
+13. No wild garden is a gift. Sleeping from midnight loses, and so does any one move and then `sleep`. No two moves get me told that enough are out of Frost's reach.
+14. No two wild gardens have the same layout, even mirrored or with other plants in the same squares. No more than ten share an almanac.
 
 ## Other rules that a player would notice
 - The lamb moves first. Its dash is set by its size at the start of the turn, and limits knitting too.
@@ -22,11 +27,20 @@
 - A move with a number is made in full or refused. A bare direction stops at whatever is in the way.
 - One move either lays wool or takes it up. Heading back along the strand stops at its corner.
 - Exactly half of the seedlings isn't most.
+- A seedling that's alive at dawn is saved, looped or not. So a lamb may knit itself back up once Frost has too little night left.
+- A feint may beat Frost. The Long Border is won by `e 3`, `e 1`, `e 2` and `sleep`, with nothing looped.
 - Frost goes on from a seedling that it has frozen, and nothing thaws.
 - Frost has no randomness, so the same moves get the same answers.
 - A night goes on until dawn even when it can no longer be won.
 - `sleep` tells each of Frost's moves, but only prints the garden at dawn. If Frost has nowhere to go, that's said once.
 - No line is wider than 80 columns. News or a refusal that would be goes on to a second line.
 - Every garden is open from the start, and nothing is saved between runs.
+- `next` goes from The Long Border to wild garden 1, and then by number. Winning wild garden 999 says that it was the last.
+- `wild` with any digits that aren't 1 to 999, however many, is refused with "Wild gardens are numbered 1 to 999." So is `next` in wild garden 999.
+- `garden` with any digits that aren't 1 to 6 is refused with "Gardens are numbered 1 to 6. Type gardens to see them, or wild for more."
+- Zeros before a number don't count, so `wild 007` is wild garden 7.
+- `wild` alone prints the grades and how to open one. The rules page and `gardens` both tell of it.
+- A wild garden's packet is headed `WILD GARDEN` and `No. 37`, over a line that begins with its grade. Its sowing instructions name it `Wild Garden 37`.
+- The almanac's way is sure to win, but needn't be the shortest, or save every seedling.
 - Commands may be in either case. `north`, `up`, `k`, `back`, `z`, `rules`, `?`, `q` and the like work too.
 - The end of the input is the same as `quit`. The exit code is 0 whoever won.
