@@ -14,7 +14,7 @@ pub type Command =
   | again
   | next
   | list_gardens
-  | garden(Int)
+  | garden(Int?)  // The number is none if it's too large for an Int.
   | quit
 
 // Returns none for a line that isn't a command. A number may follow its word with no space.
@@ -23,6 +23,12 @@ pub fn parse(line: Str) -> Command? {
   digits_at = typed.bytes.find_where(byte => byte.is_digit()) else typed.size
   word = typed[..digits_at].trim()
   digits = typed[digits_at..]
+
+  // Any digits ask for a garden, so that a wrong number can be told what the right ones are.
+  if not digits.is_empty() and digits.bytes.all(byte => byte.is_digit()) {
+    if word == "garden" { return :garden(digits.to_int()) }
+  }
+
   number: Distance? = if digits.is_empty() { none } else { try Distance.of(try digits.to_int()) }
   match (word, number) {
     ("n" | "north" | "up", _) => :order(:go(:north, number))
@@ -38,7 +44,6 @@ pub fn parse(line: Str) -> Command? {
     ("again", none) => :again
     ("next", none) => :next
     ("garden" | "gardens", none) => :list_gardens
-    ("garden", some(chosen)) => :garden(chosen)
     ("q" | "quit", none) => :quit
     else => none
   }

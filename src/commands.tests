@@ -36,6 +36,12 @@ test "nonsense isn't a command" {
   ) is none
 }
 
+test "a garden's number is any digits, and nothing else" {
+  expect parse("garden 0") == :garden(0) and parse("garden {"0".repeat(30)}3") == :garden(3)
+  expect parse("garden {"9".repeat(30)}") == :garden(none)
+  expect parse("garden {each("-1", "+1", "1 2", "1x", "1.0", "1_0")}") is none
+}
+
 test "no line makes the parser panic" (line: Text) { _ = parse(line) }
 
 fn move_for(line: Str, night: Night) -> Move {

@@ -13,6 +13,7 @@ import ./promise
 import ./sowing
 
 const screen_width = 80
+const no_such_garden = "Gardens are numbered 1 to 6. Type gardens to see them, or wild for more."
 const you_can_sleep = "Enough are out of Frost's reach. You can sleep, save more, or dare to knit."
 
 pub type Reply = lines(List<Text>) | refused(List<Text>) | goodbye
@@ -103,7 +104,8 @@ pub fn Game.respond(edit self, line: Str) -> Reply {
 
   claim if asked is some(:again) { has_visited(self, Int(before.garden) + 1, result) }
   claim if asked is some(:next) { has_visited(self, Int(before.garden) + 2, result) }
-  claim if asked is some(:garden(number)) { has_visited(self, number, result) }
+  claim if asked is some(:garden(some(number))) { has_visited(self, number, result) }
+  claim if asked is some(:garden(none)) { result is :refused(_) }
 
   command = commands.parse(line)
     else return refuse("That isn't something a lamb can do. Try n, e 2, knit, wait or help.")
@@ -126,9 +128,8 @@ fn refuse(reason: Str) -> Reply { :refused(wrap(reason)) }
 fn wrap(text: Str) -> List<Text> { paper.paragraph("", text, screen_width) }
 
 // Starts a new night, with the lamb whole again.
-fn Game.visit(edit self, number: Int) -> Reply {
-  garden = Garden.from_number(number)
-    else return refuse("There are only {Garden.all.size} gardens. Type gardens to see them.")
+fn Game.visit(edit self, number: Int?) -> Reply {
+  garden = Garden.from_number(number) else return refuse(no_such_garden)
   self = Game.new(garden)
   :lines(@view([]))
 }

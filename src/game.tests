@@ -169,7 +169,14 @@ test "the player can move between gardens, and start again" {
   _ = game.say("n")
   expect game.say("again").contains("12 turns left") and game.night.stitches == 24
   expect game.say("garden 6").contains("THE LONG BORDER")
-  expect game.say(each("next", "garden 7")).starts_with("There are only 6 gardens.")
+  expect game.say(each("next", "garden 7")).starts_with("Gardens are numbered 1 to 6.")
+}
+
+test "garden with any other digits is told the right ones" {
+  var game = Game.new(:four_winds)
+  expect game.say("garden {each("0", "00", "7", "9223372036854775807", "99999999999999999999999")}")
+    == "Gardens are numbered 1 to 6. Type gardens to see them, or wild for more."
+  expect game == Game.new(:four_winds)
 }
 
 test "the packet and the sowing instructions name the garden that was asked for" {

@@ -80,6 +80,6 @@ pub fn Garden.at_midnight(self) -> Night {
 // The player knows the gardens by number, from 1.
 pub fn Garden.number(self) -> Int { Int(self) + 1 }
 
-pub fn Garden.from_number(number: Int) -> Garden? {
-  if number >= 1 { Garden.all.get(number - 1) } else { none }
+pub fn Garden.from_number(number: Int?) -> Garden? {
+  Garden.all.first_where(garden => garden.number() == number)
 }
