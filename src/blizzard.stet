@@ -8,7 +8,7 @@ import ./layout { Ground }
 import ./night as rules { Night, is_allowed, is_lawful, seedlings_outside }
 
 // Marks the squares that some Frost might have taken by now.
-type Blizzard = [Bool; square_count]
+pub type Blizzard = [Bool; square_count]
 
 // If the lamb follows these orders and then waits, none is refused, and it wins at dawn, whichever
 // lawful spreads Frost makes.
@@ -115,7 +115,7 @@ proof fn moves_alike(night: Night, sample: Night, blizzard: Blizzard, order: Ord
   claim night.after_move(order.to_move(night)) returns same and is_covered(same, moved, blizzard)
 }
 
-fn spread(blizzard: Blizzard, night: Night) -> Blizzard {
+pub fn spread(blizzard: Blizzard, night: Night) -> Blizzard {
   claim every square in 0..square_count {
     if blizzard[square] { result[square] }
   }
@@ -139,7 +139,7 @@ fn spread(blizzard: Blizzard, night: Night) -> Blizzard {
   wider
 }
 
-fn spared(ground: [Ground; square_count], blizzard: Blizzard) -> Int {
+pub fn spared(ground: [Ground; square_count], blizzard: Blizzard) -> Int {
   claim result == seedlings_outside(ground, blizzard, square_count)
 
   var count = 0

@@ -4,12 +4,14 @@ import ./board
 import ./layout
 import ./night as rules { Move, Night }
 
-// Starts a night on the north-west part of a plan. The rest of the garden is stone.
-pub fn night_in(corner: Str) -> Night {
+// Lays out the north-west part of a plan. The rest of the garden is stone.
+pub fn layout_in(corner: Str) -> layout.Layout {
   var rows = corner.lines().map(row => row.pad_end(board.width, '#'))
   rows.grow_to(board.height, "#".repeat(board.width))
-  Night.new(layout.parse(rows.join("\n")))
+  layout.parse(rows.join("\n"))
 }
+
+pub fn night_in(corner: Str) -> Night { Night.new(layout_in(corner)) }
 
 // Starts a night in a garden of bare soil, with the lamb at a1.
 pub fn night_in_the_open() -> Night { night_in("@..........\n" + "...........\n".repeat(6)) }

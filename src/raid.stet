@@ -41,6 +41,12 @@ pub fn score(night: Night) -> Int {
   frozen_worth * night.casualties() + best
 }
 
+// Frost's best raid takes at least this many seedlings, and so soon that no smaller raid could
+// score as much.
+pub fn soon_takes(night: Night, seedlings: Int) -> Bool {
+  score(night) - frozen_worth * night.casualties() > raided_worth * (seedlings - 1)
+}
+
 // The worth of going for one seedling, and then for the nearest each time, until dawn.
 fn Field.raid(self, start: Squares, first_target: Squares) -> Int {
   var frost = start, targets = first_target, turns = 0, worth = 0
