@@ -1,6 +1,7 @@
 // Helpers that several test files share.
 import random
 import ./board
+import ./forecast
 import ./layout
 import ./night as rules { Move, Night }
 
@@ -87,4 +88,22 @@ pub fn night_with(stitches: rules.Stitches) -> Night {
   }
 
   night
+}
+
+// What a wild garden's stones, frost and seedlings have to be like, in the ticket's own numbers.
+pub fn expect_fair_midnight(garden: layout.Layout, seedlings: Int, frosts: Int) {
+  expect 2 <= garden.ground.count(ground => ground is :stone) <= 8
+  expect garden.ground.count(ground => ground is :seedling(_)) == seedlings
+  expect garden.frost.count(is_frozen => is_frozen) == frosts
+  spreads = forecast.of(Night.new(garden))
+  for at, ground in garden.ground {
+    if garden.frost[at] {
+      expect ground is :soil and (at % 11 is 0 | 10 or at / 11 is 0 | 6)
+    }
+
+    if ground is :seedling(_) {
+      expect garden.ground.count(other => other == ground) == 1
+      expect spreads[at] is some(away) and away >= 3
+    }
+  }
 }

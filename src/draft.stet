@@ -1,0 +1,114 @@
+// Drafts a garden at random. The way to win comes first, and the seedlings are then planted in its
+// shelter. A draft is only a proposal, which src/wild.stet checks.
+import random { Rng }
+import ./blizzard { Blizzard }
+import ./board { Direction, Square, square_count }
+import ./forecast
+import ./grades { Grade }
+import ./layout { Ground, Layout }
+import ./night { Night }
+import ./plants { Plant }
+
+const fewest_stones = 2
+const most_stones = 8
+const nearest_seedling = 3
+
+// The almanacs of the first six gardens are this long too.
+const fewest_runs = 5
+const most_runs = 7
+
+// `almanac` is a way to win, as the player would type it.
+pub data Draft { layout: Layout, almanac: Text }
+
+// The runs as they'd be typed, the wool that they lay, and where the blizzard has got to by dawn.
+data Ramble { words: List<Text>, strand: List<Square>, reached: Blizzard }
+
+// Returns none if the lamb happened to shelter too little, as it mostly does.
+pub fn of(grade: Grade, edit rng: Rng) -> Draft? {
+  plot = bare_plot(grade, edit rng)
+  way = try ramble(plot, edit rng)
+  beds = try choose_beds(plot, way, grade.seedlings, edit rng)
+  var ground = plot.ground
+  for index, plant in rng.sample(Plant.all, beds.size) { ground[beds[index]] = :seedling(plant) }
+  Draft { layout: Layout { ..plot, ground }, almanac: way.words.join(" ") }
+}
+
+// Places the frost, the stones and the peg.
+fn bare_plot(grade: Grade, edit rng: Rng) -> Layout {
+  var ground = [Ground.soil; square_count], frost = [false; square_count]
+  for square in rng.sample(beside_the_wall, grade.frosts) { frost[square] = true }
+
+  stones = between(fewest_stones, most_stones, edit rng)
+  picked = rng.sample(squares_where(square => not frost[square]), 1 + stones)
+  for square in picked[1..] { ground[square] = :stone }
+  Layout { ground, frost, peg: picked[0] }
+}
+
+// Runs the lamb ahead of the blizzard. It mostly turns the same way, so that it tends to make a
+// loop, but not always, or too many gardens would share an almanac. Returns none if it's soon
+// stuck.
+fn ramble(plot: Layout, edit rng: Rng) -> Ramble? {
+  var night = Night.new(plot), reached = plot.frost, words = List<Text>(), heading = rng.below(4)
+  var is_clockwise = rng.below(2) == 0
+  for _ in 0..between(fewest_runs, most_runs, edit rng) {
+    direction = Direction.all[heading]
+    room = room_to_run(night, direction, reached)
+    if room == 0 { break }
+
+    // Long runs make roomier loops, so this takes the longer of two.
+    distance = max(between(1, room, edit rng), between(1, room, edit rng))
+    moved = night.after_move(:run(direction, distance)) catch _ { panic("the way is clear") }
+    words.push("{direction.name[..1]}{distance}")
+    reached = blizzard.spread(reached, moved)
+    night = moved.after_spread(moved.frost_choices().first())
+
+    // Going straight on after stopping short would waste a turn.
+    if distance < room or rng.below(3) > 0 or room_to_run(night, direction, reached) == 0 {
+      if rng.below(4) == 0 { is_clockwise = not is_clockwise }
+      heading = (heading + if is_clockwise { 1 } else { 3 }) % 4
+    }
+  }
+
+  if words.size < fewest_runs { return none }
+  for _ in 0..night.turns_left { reached = blizzard.spread(reached, night) }
+  Ramble { words, strand: night.strand, reached }
+}
+
+// The farthest that the lamb can run this way without meeting the blizzard.
+fn room_to_run(night: Night, direction: Direction, reached: Blizzard) -> Int {
+  step = direction.east_step + direction.south_step * board.width
+  longest = night.longest_run(direction)
+  var room = 0
+  while room < longest and not reached[night.lamb() + step * (room + 1)] { room += 1 }
+  room
+}
+
+// Chooses a square for each seedling. Enough to win are sheltered, and the rest may be anywhere.
+fn choose_beds(plot: Layout, way: Ramble, seedlings: Size, edit rng: Rng) -> List<Square>? {
+  spreads = forecast.of(Night.new(plot))
+  open = squares_where(
+    square => spreads[square] is some(away)
+      and away >= nearest_seedling
+      and not way.strand.has(square)
+  )
+  needed = seedlings / 2 + 1
+  sheltered = rng.sample(open.filter(square => not way.reached[square]), needed)
+  if sheltered.size < needed or open.size < seedlings { return none }
+  sheltered + rng.sample(open.filter(square => not sheltered.has(square)), seedlings - needed)
+}
+
+const beside_the_wall =
+  squares_where(square => Direction.all.any(direction => board.neighbor(square, direction) is none))
+
+fn squares_where(is_wanted: fn(Square) -> Bool) -> List<Square> {
+  var squares = List<Square>()
+  for square in 0..square_count {
+    if is_wanted(square) { squares.push(square) }
+  }
+
+  squares
+}
+
+// The library promises the same numbers in later releases for `below` and `sample`, but not for its
+// own `between`.
+fn between(low: Int, high: Int, edit rng: Rng) -> Int { low + rng.below(high - low + 1) }
