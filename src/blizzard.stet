@@ -50,12 +50,7 @@ fn check(garden: Garden) -> Winnable? {
   if weathers(night, night.frost, almanac_orders(garden)) { Winnable { garden } } else { none }
 }
 
-fn almanac_orders(garden: Garden) -> List<Order> {
-  garden.almanac.words().map(word => {
-    some(:order(order)) = commands.parse(word) else panic("the almanac only has orders")
-    order
-  })
-}
+fn almanac_orders(garden: Garden) -> List<Order> { commands.orders_in(garden.almanac) }
 
 // The nights differ only in their frost, and the first one's is all within the blizzard.
 spec fn is_covered(night: Night, sample: Night, blizzard: Blizzard) -> Bool {
@@ -70,7 +65,7 @@ spec fn is_covered(night: Night, sample: Night, blizzard: Blizzard) -> Bool {
 
 // Plays one sample night to find where the wool goes, and checks that the blizzard is never in its
 // way, and spares enough seedlings.
-fn weathers(sample: Night, blizzard: Blizzard, orders: [Order]) -> Bool {
+pub fn weathers(sample: Night, blizzard: Blizzard, orders: [Order]) -> Bool {
   proved require sample.to_move is :lamb
   claim every night: Night {
     if result and is_covered(night, sample, blizzard) { is_sure_to_win(night, orders) }

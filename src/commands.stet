@@ -49,6 +49,13 @@ pub fn parse(line: Str) -> Command? {
   }
 }
 
+pub fn orders_in(almanac: Str) -> List<Order> {
+  almanac.words().map(word => {
+    some(:order(order)) = parse(word) else panic("the almanac only has orders")
+    order
+  })
+}
+
 // The lamb's wool lies behind it in a straight line this way, for at least this many squares.
 pub spec fn retraces(night: Night, direction: Direction, distance: Int) -> Bool {
   last = night.strand.size - 1

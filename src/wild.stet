@@ -1,0 +1,44 @@
+// Lays out the wild gardens. A number seeds a series of drafts, and the first that passes every
+// check is that number's garden.
+import random
+import ./blizzard
+import ./board { Direction }
+import ./commands
+import ./draft { Draft }
+import ./gift
+import ./grades { Grade, WildNumber }
+import ./layout { Layout }
+import ./night { Night }
+
+// `almanac` is a way to win, as the player would type it, after which the lamb can sleep.
+pub type WildGarden { pub readonly layout: Layout, pub readonly almanac: Text }
+
+// This takes a few milliseconds, so nothing keeps the result.
+pub fn lay_out(number: WildNumber) -> WildGarden {
+  var rng = random.new(number)
+  next_garden(Grade.of(number), edit rng)
+}
+
+fn next_garden(grade: Grade, edit rng: random.Rng) -> WildGarden {
+  loop {
+    if draft.of(grade, edit rng) is some(drafted) and check(drafted) is some(garden) {
+      return garden
+    }
+  }
+}
+
+fn check(drafted: Draft) -> WildGarden? {
+  midnight = Night.new(drafted.layout)
+  if Direction.all.count(direction => midnight.longest_run(direction) > 0) < 2 { return none }
+
+  // The almanac wins, and doesn't go on after it has won.
+  orders = commands.orders_in(drafted.almanac)
+  if not blizzard.weathers(midnight, midnight.frost, orders) { return none }
+  if blizzard.weathers(midnight, midnight.frost, orders[..orders.size - 1]) { return none }
+
+  if not gift.invites_a_raid(midnight) or not gift.outlasts_two_moves(drafted.layout) {
+    return none
+  }
+
+  WildGarden { layout: drafted.layout, almanac: drafted.almanac }
+}
