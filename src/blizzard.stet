@@ -1,9 +1,10 @@
-// Why every garden can be won, whatever Frost does. The build plays the almanac's way against a
-// blizzard, which spreads every way at once, and the claims show that no Frost can do better.
+// Why every garden can be won, whatever Frost does. The almanac's way is played against a
+// blizzard, which spreads every way at once, and the claims show that no Frost can do better. The
+// build does that for the first six, and the game does it for a wild garden.
 import ./board { Direction, Square, square_count, touches }
 import ./commands { Order }
 import ./forecast { is_barred }
-import ./gardens { Garden }
+import ./gardens { Garden, Tended }
 import ./layout { Ground }
 import ./night as rules { Night, is_allowed, is_lawful, seedlings_outside }
 
@@ -12,7 +13,7 @@ pub type Blizzard = [Bool; square_count]
 
 // If the lamb follows these orders and then waits, none is refused, and it wins at dawn, whichever
 // lawful spreads Frost makes.
-spec fn is_sure_to_win(night: Night, orders: [Order]) -> Bool {
+pub spec fn is_sure_to_win(night: Night, orders: [Order]) -> Bool {
   decreases night.turns_left
 
   if night.to_move is not :lamb { return false }
@@ -28,10 +29,13 @@ spec fn is_sure_to_win(night: Night, orders: [Order]) -> Bool {
 pub proof fn every_garden_can_be_won(garden: Garden) {
   claim is_sure_to_win(garden.at_midnight(), almanac_orders(garden))
 
-  // This fails if an edit leaves a garden whose almanac doesn't outlast the blizzard.
-  prove winnable.size == Garden.all.size and winnable[Int(garden)].garden == garden
+  // A wild garden is checked as it's laid out, and its type's claim carries that here.
+  if garden is :tended(tended) {
+    // This fails if an edit leaves a garden whose almanac doesn't outlast the blizzard.
+    prove winnable.size == Tended.all.size and winnable[Int(tended)].garden == garden
 
-  was_checked(winnable[Int(garden)])
+    was_checked(winnable[Int(tended)])
+  }
 }
 
 proof fn was_checked(checked: Winnable) {
@@ -43,14 +47,14 @@ proof fn was_checked(checked: Winnable) {
 type Winnable { garden: Garden }
   claim is_sure_to_win(@garden.at_midnight(), almanac_orders(@garden))
 
-const winnable: List<Winnable> = Garden.all.filter_map(garden => check(garden))
+const winnable: List<Winnable> = Tended.all.filter_map(tended => check(:tended(tended)))
 
 fn check(garden: Garden) -> Winnable? {
   night = garden.at_midnight()
   if weathers(night, night.frost, almanac_orders(garden)) { Winnable { garden } } else { none }
 }
 
-fn almanac_orders(garden: Garden) -> List<Order> { commands.orders_in(garden.almanac) }
+fn almanac_orders(garden: Garden) -> List<Order> { commands.orders_in(garden.almanac()) }
 
 // The nights differ only in their frost, and the first one's is all within the blizzard.
 spec fn is_covered(night: Night, sample: Night, blizzard: Blizzard) -> Bool {

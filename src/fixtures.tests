@@ -2,8 +2,29 @@
 import random
 import ./board
 import ./forecast
+import ./gardens { Garden, Tended }
 import ./layout
 import ./night as rules { Move, Night }
+
+// The first six, and the wild gardens at each end of each grade.
+pub const sample_gardens: List<Garden> = Tended.all.map(tended => Garden.tended(tended))
+  + [1, 333, 334, 666, 667, 999].map(number => Garden.wild(number))
+
+// Writes a layout as layout.parse reads it.
+pub fn plan_of(garden: layout.Layout) -> Text {
+  var plan = ""
+  for at, ground in garden.ground {
+    plan.push(match ground {
+      :stone => '#'
+      :seedling(plant) => plant.letter
+      :soil => if garden.frost[at] { '*' } else if at == garden.peg { '@' } else { '.' }
+    })
+
+    if at % 11 == 10 { plan.push('\n') }
+  }
+
+  plan
+}
 
 // Lays out the north-west part of a plan. The rest of the garden is stone.
 pub fn layout_in(corner: Str) -> layout.Layout {

@@ -14,6 +14,7 @@ import ./sowing
 
 const screen_width = 80
 const no_such_garden = "Gardens are numbered 1 to 6. Type gardens to see them, or wild for more."
+const no_such_wild_garden = "Wild gardens are numbered 1 to 999."
 const you_can_sleep = "Enough are out of Frost's reach. You can sleep, save more, or dare to knit."
 
 pub type Reply = lines(List<Text>) | refused(List<Text>) | goodbye
@@ -51,14 +52,23 @@ spec fn has_lain_still(before: Night, after: Night) -> Bool {
 
 spec fn frosted(night: Night) -> Int { night.frost.count(is_frozen => is_frozen) }
 
-// It's midnight in the garden with this number, or else there's no such garden.
-spec fn has_visited(game: Game, number: Int, reply: Reply) -> Bool {
-  if not 1 <= number <= 6 { return reply is :refused(_) }
+// It's midnight in the game's garden.
+spec fn has_started(game: Game, reply: Reply) -> Bool {
   reply is :lines(_)
-    and Int(game.garden) == number - 1
     and game.night == game.garden.at_midnight()
     and game.night.stitches == 24
     and game.night.turns_left == 12
+}
+
+// It's midnight in the garden with this number, or else there's no such garden.
+spec fn has_visited(game: Game, number: Int, reply: Reply) -> Bool {
+  if not 1 <= number <= 6 { return reply is :refused(_) }
+  game.garden is :tended(tended) and Int(tended) == number - 1 and has_started(game, reply)
+}
+
+spec fn has_visited_wild(game: Game, number: Int, reply: Reply) -> Bool {
+  if not 1 <= number <= 999 { return reply is :refused(_) }
+  game.garden is :wild(opened) and opened == number and has_started(game, reply)
 }
 
 pub fn Game.respond(edit self, line: Str) -> Reply {
@@ -102,8 +112,15 @@ pub fn Game.respond(edit self, line: Str) -> Reply {
   // A lamb that's been told that it can sleep, and does, wins.
   claim if asked is some(:sleep) and before.prompt() == you_can_sleep { @night.is_won() }
 
-  claim if asked is some(:again) { has_visited(self, Int(before.garden) + 1, result) }
-  claim if asked is some(:next) { has_visited(self, Int(before.garden) + 2, result) }
+  claim if asked is some(:again) { @garden == before.garden and has_started(self, result) }
+  claim if asked is some(:next) {
+    match before.garden {
+      :tended(:long_border) => has_visited_wild(self, 1, result)
+      :tended(tended) => has_visited(self, Int(tended) + 2, result)
+      :wild(number) => has_visited_wild(self, number + 1, result)
+    }
+  }
+
   claim if asked is some(:garden(some(number))) { has_visited(self, number, result) }
   claim if asked is some(:garden(none)) { result is :refused(_) }
 
@@ -116,9 +133,9 @@ pub fn Game.respond(edit self, line: Str) -> Reply {
     :look => :lines(@view([]))
     :help => :lines(rules())
     :almanac => :lines(help.almanac(@garden))
-    :again => @visit(@garden.number())
-    :next => @visit(@garden.number() + 1)
-    :garden(number) => @visit(number)
+    :again => @visit(@garden)
+    :next => @visit(@garden.next() else return refuse(no_such_wild_garden))
+    :garden(number) => @visit(Garden.from_number(number) else return refuse(no_such_garden))
     :list_gardens => :lines(help.garden_list())
     :quit => :goodbye
   }
@@ -128,8 +145,7 @@ fn refuse(reason: Str) -> Reply { :refused(wrap(reason)) }
 fn wrap(text: Str) -> List<Text> { paper.paragraph("", text, screen_width) }
 
 // Starts a new night, with the lamb whole again.
-fn Game.visit(edit self, number: Int?) -> Reply {
-  garden = Garden.from_number(number) else return refuse(no_such_garden)
+fn Game.visit(edit self, garden: Garden) -> Reply {
   self = Game.new(garden)
   :lines(@view([]))
 }
@@ -193,7 +209,7 @@ fn Game.prompt(self) -> Text {
   claim if result == you_can_sleep { forecast.is_safe_to_sleep(@night) }
 
   if @night.is_won() {
-    has_next = @garden.number() < Garden.all.size
+    has_next = @garden.next() is not none
     return if has_next {
       "Type next for another garden, again, or quit."
     } else {

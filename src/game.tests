@@ -16,7 +16,7 @@ fn printed(reply: Reply) -> Text {
 fn Game.say(edit self, line: Str) -> Text { printed(@respond(line)) }
 
 test "a refused move says why, and takes no turn" {
-  var game = Game.new(:nursery_row)
+  var game = Game.new(:tended(:nursery_row))
   expect game.say("e 4") == "At your size you can only go 3 squares in a turn."
   expect game.say("knit") == "You only have 0 on the ground to knit up."
   expect game.say("baa").starts_with("That isn't something a lamb can do.")
@@ -25,7 +25,7 @@ test "a refused move says why, and takes no turn" {
 
 test "a refusal gives the lamb's real dash, and the wool that it really has out" {
   spent = each(0..24)
-  var game = Game { garden: :nursery_row, night: fixtures.night_with(24 - spent) }
+  var game = Game { garden: :tended(:nursery_row), night: fixtures.night_with(24 - spent) }
   expect game.say("e 99") == "At your size you can only go {3 + spent / 6} squares in a turn."
   expect game.say("knit 99") == "You only have {spent} on the ground to knit up."
 }
@@ -37,30 +37,30 @@ test "a blocked run names what's in the way" {
     ("@P", "You would trample a seedling."),
     ("@*", "You can't run over frost."),
   )
-  var game = Game { garden: :nursery_row, night: fixtures.night_in(plan) }
+  var game = Game { garden: :tended(:nursery_row), night: fixtures.night_in(plan) }
   expect game.say("e") == reason
 }
 
 test "Frost passes when it's shut in" {
-  var game = Game { garden: :nursery_row, night: fixtures.night_in("*@.P") }
+  var game = Game { garden: :tended(:nursery_row), night: fixtures.night_in("*@.P") }
   game.play_and_check(["e", "wait"])
   expect game.say("sleep")
     .contains("and sleep.\nFrost feels along the wool, and finds nowhere to go.\n\n")
 }
 
 test "knitting brings parts back" {
-  var game = Game.new(:nursery_row)
+  var game = Game.new(:tended(:nursery_row))
   _ = game.say("e")
   expect game.say("w").contains("You knit up 3 stitches. You get back your tail.")
 }
 
 test "a run tells every part that it costs" {
-  var game = Game { garden: :nursery_row, night: fixtures.night_with(18) }
+  var game = Game { garden: :tended(:nursery_row), night: fixtures.night_with(18) }
   expect game.say("e 3").contains("You run 3 east. You lose an ear and a hind leg.\n")
 }
 
 test "news that's too long for a line goes on to the next" {
-  var game = Game.new(:nursery_row)
+  var game = Game.new(:tended(:nursery_row))
   for line in ["w 2", "n", "e", "e", "e", "s", "w"] { _ = game.say(line) }
   expect game.say("e").contains(
     "\nYou knit up 5 stitches. You get back your chest, the other ear, your topknot and\nyour face.\n"
@@ -74,14 +74,14 @@ test "the reply to any move, by a lamb of any size, fits in 80 columns" {
   expect night.stitches == stitches
   for word in ["n", "e", "s", "w", "knit"] {
     for distance in 1..=7 {
-      var game = Game { garden: :nursery_row, night }
+      var game = Game { garden: :tended(:nursery_row), night }
       expect game.say("{word} {distance}").lines().all(line => line.char_count() <= 80)
     }
   }
 }
 
 test "the rules that open the game fit in 80 columns" {
-  _ = printed(:lines(Game.new(:nursery_row).opening()))
+  _ = printed(:lines(Game.new(:tended(:nursery_row)).opening()))
 }
 
 // Plays a night through, and keeps the game as it stands each time that it has a new prompt.
@@ -99,8 +99,8 @@ fn stages_of(garden: Garden, way: Str) -> List<Game> {
 
 test "the reply to any command, at any stage of a night won or lost, fits in 80 columns" {
   set_time_limit(120s)
-  garden = each(Garden.all)
-  stages = stages_of(garden, each(garden.almanac, ""))
+  garden = each(fixtures.sample_gardens)
+  stages = stages_of(garden, each(garden.almanac(), ""))
   expect stages[stages.size - 1].night.is_dawn()
   for stage in stages {
     for word in "n e s w knit wait sleep look help almanac again next garden quit baa".words() {
@@ -113,13 +113,13 @@ test "the reply to any command, at any stage of a night won or lost, fits in 80 
 }
 
 test "there are no moves after dawn" {
-  var game = Game.new(:nursery_row)
+  var game = Game.new(:tended(:nursery_row))
   expect game.say("sleep").contains("FROST WINS.")
   expect game.say(each("n", "wait", "sleep")).starts_with("The night is over.")
 }
 
 test "a move after a lost night is refused in 80 columns" {
-  var game = Game.new(:nursery_row)
+  var game = Game.new(:tended(:nursery_row))
   _ = game.say("sleep")
   expect game.say("e").lines() == [
     "The night is over. Type again to try once more, almanac for a way to win,",
@@ -128,7 +128,7 @@ test "a move after a lost night is refused in 80 columns" {
 }
 
 test "asking for a page takes no turn" {
-  var game = Game.new(:nursery_row)
+  var game = Game.new(:tended(:nursery_row))
   _ = game.say("e")
   before = game
   (line, heading) = each(
@@ -144,7 +144,7 @@ test "asking for a page takes no turn" {
 
 test "sleeping is waiting until dawn, and tells each of Frost's moves" {
   set_time_limit(120s)
-  var sleeper = Game.new(:nursery_row)
+  var sleeper = Game.new(:tended(:nursery_row))
   _ = sleeper.say("e")
   var waiter = copy sleeper
   page = sleeper.say("sleep")
@@ -163,38 +163,42 @@ test "the printed rules give the real numbers" {
 }
 
 test "the player can move between gardens, and start again" {
-  var game = Game.new(:nursery_row)
+  var game = Game.new(:tended(:nursery_row))
   expect game.say("gardens").contains("6  The Long Border")
   expect game.say("next").contains("THE CROSS WALLS")
   _ = game.say("n")
   expect game.say("again").contains("12 turns left") and game.night.stitches == 24
   expect game.say("garden 6").contains("THE LONG BORDER")
-  expect game.say(each("next", "garden 7")).starts_with("Gardens are numbered 1 to 6.")
+  expect game.say("garden 7").starts_with("Gardens are numbered 1 to 6.")
+  expect game.say("next").contains("WILD GARDEN                         No. 1")
+  expect game.say("next").contains("WILD GARDEN                         No. 2")
+  _ = game.say("wait")
+  expect game.say("again").contains("12 turns left") and game == Game.new(:wild(2))
 }
 
 test "garden with any other digits is told the right ones" {
-  var game = Game.new(:four_winds)
+  var game = Game.new(:tended(:four_winds))
   expect game.say("garden {each("0", "00", "7", "9223372036854775807", "99999999999999999999999")}")
     == "Gardens are numbered 1 to 6. Type gardens to see them, or wild for more."
-  expect game == Game.new(:four_winds)
+  expect game == Game.new(:tended(:four_winds))
 }
 
 test "the packet and the sowing instructions name the garden that was asked for" {
   number = each(1..=6)
-  title = Garden.all[number - 1].title
-  var game = Game.new(:nursery_row)
+  title = gardens.Tended.all[number - 1].title
+  var game = Game.new(:tended(:nursery_row))
   heading = game.say("garden {number}").lines()[2]
   expect heading.contains(title.upper_ascii()) and heading.contains("No. {number} ")
   expect game.say("sleep").contains("{title} │")
 }
 
 test "typing what the almanac prints wins the garden" {
-  garden = each(Garden.all)
+  garden = each(fixtures.sample_gardens)
   var game = Game.new(garden)
   for word in game.say("almanac").lines()[1].split(',') { _ = game.say(word) }
   expect game.say("look").contains("Enough are out of Frost's reach.")
   expect game.say("sleep").contains("YOU WIN.")
-  expect game.say("look").contains("Type next") == (garden is not :long_border)
+  expect game.say("look").contains("Type next") == (garden != :wild(999))
 }
 
 // Frost has a corridor of 12 or 13 squares to the pea, and 12 turns to go.
@@ -202,7 +206,7 @@ test "sleep is only promised if Frost would come too late" {
   set_time_limit(120s)
   (last_row, is_safe) = each(("##########P", false), ("#########P.", true))
   var game = Game {
-    garden: :nursery_row,
+    garden: :tended(:nursery_row),
     night: fixtures.night_in("*..........\n@#########.\n{last_row}"),
   }
 
@@ -360,7 +364,7 @@ test "whatever is typed, the printed pages keep the printed rules" (
 }
 
 // The Two Gates has no room for a lamb to get this small.
-type RoomyGarden = Garden where it is not :two_gates
+type RoomyGarden = gardens.Tended where it is not :two_gates
 type FewStitches = Int where 1 <= it <= 6
 
 test "the pages keep the rules when the lamb is nearly spent, and on until dawn" (
@@ -370,7 +374,8 @@ test "the pages keep the rules when the lamb is nearly spent, and on until dawn"
   typed: List<Typed>,
 ) {
   set_time_limit(120s)
-  var game = Game { garden, night: fixtures.unravelled(stitches, seed, garden.at_midnight()) }
+  var game = Game.new(:tended(garden))
+  game.night = fixtures.unravelled(stitches, seed, game.night)
   expect game.say("look").contains("  {stitches} on you")
   game.play_and_check(typed.map(each_line => each_line.line))
   _ = game.say("sleep")
@@ -378,7 +383,7 @@ test "the pages keep the rules when the lamb is nearly spent, and on until dawn"
 }
 
 test "a lamb that's down to its last stitch can't run, but can knit" {
-  var game = Game.new(:nursery_row)
+  var game = Game.new(:tended(:nursery_row))
   game.play_and_check(["w 2", "n", "e", "e", "e", "s", "w"])
   expect game.night.stitches == 1
   expect game.say(each("w", "w 1"))

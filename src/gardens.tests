@@ -1,5 +1,6 @@
 import ./board
 import ./commands
+import ./fixtures { sample_gardens }
 import ./frost
 
 // Plays the orders against the real Frost, and then waits for dawn.
@@ -18,13 +19,13 @@ fn play(garden: Garden, orders: Str) -> Night {
 
 test "the almanac's way beats Frost in every garden" {
   set_time_limit(120s)
-  garden = each(Garden.all)
-  expect play(garden, garden.almanac).is_won()
+  garden = each(sample_gardens)
+  expect play(garden, garden.almanac()).is_won()
 }
 
 test "no garden is won by sleeping through the night" {
   set_time_limit(120s)
-  expect not play(each(Garden.all), "").is_won()
+  expect not play(each(sample_gardens), "").is_won()
 }
 
 // This model uses none of the game's rules. Its frost spreads in every direction at once, each
@@ -43,14 +44,13 @@ fn blizzard(edit plan: List<List<u8>>, wool: [(Int, Int)]) {
 
 fn letters_in(plan: [List<u8>]) -> Int { plan.sum(row => row.count(mark => mark.is_letter())) }
 
-test "the almanac's way wins whatever Frost does" {
-  garden = each(Garden.all)
-  var plan = garden.plan().lines().map(row => copy row.bytes)
+fn expect_sure_win(written: Str, almanac: Str) {
+  var plan = written.lines().map(row => copy row.bytes)
   seedlings = letters_in(plan)
 
   // The lamb's moves come from a night with no frost, and the blizzard must never be in their way.
-  var calm = Night.new(layout.parse(garden.plan().replace("*", ".")))
-  words = garden.almanac.words().list()
+  var calm = Night.new(layout.parse(written.replace("*", ".")))
+  words = almanac.words().list()
   for turn in 0..12 {
     word = words.get(turn) else "z"
     expect word == "z" or word[word.size - 1].is_digit()  // So frost can't change what it means.
@@ -64,15 +64,29 @@ test "the almanac's way wins whatever Frost does" {
   expect 2 * letters_in(plan) > seedlings
 }
 
+test "the almanac's way wins whatever Frost does" {
+  garden = each(Tended.all)
+  expect_sure_win(garden.plan(), garden.almanac)
+}
+
+test "it does in every wild garden too" {
+  set_time_limit(120s)
+  for number in 1..=999 {
+    garden = wild.lay_out(number)
+    expect_sure_win(fixtures.plan_of(garden.layout), garden.almanac)
+    expect garden.almanac.words().count() < 12  // So there's some night left to sleep through.
+  }
+}
+
 test "no garden has two seedlings with the same letter" {
-  letters = each(Garden.all).plan().bytes.filter(mark => mark.is_letter())
+  letters = each(Tended.all).plan().bytes.filter(mark => mark.is_letter())
   expect Set.of(letters).size == letters.size
 }
 
-expect Garden.from_number(1) == :nursery_row and Garden.from_number(7) is none
+expect Garden.from_number(1) == :tended(:nursery_row) and Garden.from_number(7) is none
 
 // A Frost that was drawn toward every seedling at once lost to these, though they loop nothing.
 test "Frost doesn't waste the night wandering" {
-  expect not play(:long_border, "e3 e1 s1").is_won()
-  expect not play(:nursery_row, "s1 w1 n2").is_won()
+  expect not play(:tended(:long_border), "e3 e1 s1").is_won()
+  expect not play(:tended(:nursery_row), "s1 w1 n2").is_won()
 }

@@ -1,5 +1,5 @@
 // The printed rules, and the other pages that the player can ask for.
-import ./gardens { Garden }
+import ./gardens { Garden, Tended }
 import ./paper
 
 pub const rules = """
@@ -27,8 +27,9 @@ pub const rules = """
   """
 
 pub fn garden_list() -> List<Text> {
-  var lines =
-    Garden.all.map(garden => "  {garden.number()}  {paper.pad(garden.title, 17)}{garden.blurb}")
+  var lines = Tended.all.map(
+    garden => "  {Garden.tended(garden).number()}  {paper.pad(garden.title, 17)}{garden.blurb}"
+  )
   lines.push("Type garden and a number, as in garden 2.")
   lines
 }
@@ -36,6 +37,6 @@ pub fn garden_list() -> List<Text> {
 pub fn almanac(garden: Garden) -> List<Text> {
   [
     "The almanac says: from midnight, type these a line at a time, and then sleep.",
-    "  {garden.almanac.replace(" ", ", ").replace("z", "wait")}",
+    "  {garden.almanac().replace(" ", ", ").replace("z", "wait")}",
   ]
 }

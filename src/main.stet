@@ -9,7 +9,7 @@ data Options {}
 Options is cli.Cli
 
 fn play() {
-  var game = Game.new(:nursery_row), input = io.stdin()
+  var game = Game.new(:tended(:nursery_row)), input = io.stdin()
   for line in game.opening() { Console.print(line) }
   while input.read_line() is some(typed) {
     match game.respond(typed.utf8_lossy()) {

@@ -13,8 +13,8 @@ const width = 41
 pub fn draw(garden: Garden, night: Night, newest_frost: Square?) -> List<Text> {
   spreads = forecast.of(night)
   var lines: List<Text> = [
-    paper.justify(garden.title.upper_ascii(), "No. {garden.number()}", width),
-    garden.blurb,
+    paper.justify(garden.title().upper_ascii(), "No. {garden.number()}", width),
+    garden.blurb(),
   ]
   lines.append(sowing_plan(night, spreads, newest_frost))
   goal = "save {night.survivors_needed()} of {night.seedlings()}"

@@ -32,7 +32,7 @@ test "a turn fits in 80 columns" (garden: Garden, picks: List<(u8, u8)>) {
 
 test "the panel shows the lamb at its real size" {
   stitches = each(1..=24)
-  page = draw(:nursery_row, fixtures.night_with(stitches), none)
+  page = draw(:tended(:nursery_row), fixtures.night_with(stitches), none)
   for index, row in portrait.draw(stitches) {
     expect page[3 + index].ends_with(if row.is_empty() { "│" } else { "│  {row}" })
   }

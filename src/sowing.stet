@@ -11,7 +11,7 @@ const width = 72
 pub fn instructions(garden: Garden, night: Night) -> List<Text> {
   require night.is_dawn()
 
-  var lines: List<Text> = [paper.justify("SOWING INSTRUCTIONS", garden.title, width), ""]
+  var lines: List<Text> = [paper.justify("SOWING INSTRUCTIONS", garden.full_name(), width), ""]
   lines.push(paper.heading("WHAT GREW", "{night.survivors()} of {night.seedlings()}", width))
   for plant in plants_in(night, is_frozen: false) {
     lines.append(entry(plant.title(), harvest(plant)))

@@ -3,7 +3,7 @@ import ./night { Move }
 
 fn words_at_dawn(start: Night) -> Text {
   night = night_after(start, List.filled(start.turns_left, Move.wait))
-  instructions(:nursery_row, night).join(" ").replace("│", "").words().list().join(" ")
+  instructions(:tended(:nursery_row), night).join(" ").replace("│", "").words().list().join(" ")
 }
 
 fn closing_words(plan: Str, first_move: Move) -> Text {

@@ -12,6 +12,7 @@ import ./night { Night }
 
 // `almanac` is a way to win, as the player would type it, after which the lamb can sleep.
 pub type WildGarden { pub readonly layout: Layout, pub readonly almanac: Text }
+  claim blizzard.is_sure_to_win(Night.new(@layout), commands.orders_in(@almanac))
 
 // This takes a few milliseconds, so nothing keeps the result.
 pub fn lay_out(number: WildNumber) -> WildGarden {
