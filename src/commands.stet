@@ -15,6 +15,8 @@ pub type Command =
   | next
   | list_gardens
   | garden(Int?)  // The number is none if it's too large for an Int.
+  | list_grades
+  | wild(Int?)
   | quit
 
 // Returns none for a line that isn't a command. A number may follow its word with no space.
@@ -27,6 +29,7 @@ pub fn parse(line: Str) -> Command? {
   // Any digits ask for a garden, so that a wrong number can be told what the right ones are.
   if not digits.is_empty() and digits.bytes.all(byte => byte.is_digit()) {
     if word == "garden" { return :garden(digits.to_int()) }
+    if word == "wild" { return :wild(digits.to_int()) }
   }
 
   number: Distance? = if digits.is_empty() { none } else { try Distance.of(try digits.to_int()) }
@@ -44,6 +47,7 @@ pub fn parse(line: Str) -> Command? {
     ("again", none) => :again
     ("next", none) => :next
     ("garden" | "gardens", none) => :list_gardens
+    ("wild", none) => :list_grades
     ("q" | "quit", none) => :quit
     else => none
   }

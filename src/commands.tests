@@ -23,6 +23,8 @@ test "each word means what the help says, in either case" {
     ("next", :next),
     ("garden gardens", :list_gardens),
     ("garden3", :garden(3)),
+    ("wild", :list_grades),
+    ("wild37 wild037", :wild(37)),
     ("q quit", :quit),
   )
   for word in words.words() {
@@ -40,6 +42,12 @@ test "a garden's number is any digits, and nothing else" {
   expect parse("garden 0") == :garden(0) and parse("garden {"0".repeat(30)}3") == :garden(3)
   expect parse("garden {"9".repeat(30)}") == :garden(none)
   expect parse("garden {each("-1", "+1", "1 2", "1x", "1.0", "1_0")}") is none
+}
+
+test "so is a wild garden's" {
+  expect parse(" Wild \t 37 ") == :wild(37) and parse("wild 0") == :wild(0)
+  expect parse("wild {"9".repeat(30)}") == :wild(none)
+  expect parse("wild {each("-1", "+1", "1 2", "1x", "1.0", "1_0")}") is none
 }
 
 test "no line makes the parser panic" (line: Text) { _ = parse(line) }

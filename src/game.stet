@@ -81,7 +81,7 @@ pub fn Game.respond(edit self, line: Str) -> Reply {
   claim (result is :goodbye) == (asked is some(:quit))
 
   // Asking costs nothing either.
-  claim if asked is some(:look | :help | :almanac | :list_gardens) {
+  claim if asked is some(:look | :help | :almanac | :list_gardens | :list_grades) {
     result is :lines(_) and identical(self, before)
   }
 
@@ -122,7 +122,8 @@ pub fn Game.respond(edit self, line: Str) -> Reply {
   }
 
   claim if asked is some(:garden(some(number))) { has_visited(self, number, result) }
-  claim if asked is some(:garden(none)) { result is :refused(_) }
+  claim if asked is some(:wild(some(number))) { has_visited_wild(self, number, result) }
+  claim if asked is some(:garden(none) | :wild(none)) { result is :refused(_) }
 
   command = commands.parse(line)
     else return refuse("That isn't something a lamb can do. Try n, e 2, knit, wait or help.")
@@ -137,6 +138,8 @@ pub fn Game.respond(edit self, line: Str) -> Reply {
     :next => @visit(@garden.next() else return refuse(no_such_wild_garden))
     :garden(number) => @visit(Garden.from_number(number) else return refuse(no_such_garden))
     :list_gardens => :lines(help.garden_list())
+    :wild(number) => @visit(Garden.from_wild_number(number) else return refuse(no_such_wild_garden))
+    :list_grades => :lines(help.grade_list())
     :quit => :goodbye
   }
 }

@@ -103,7 +103,7 @@ test "the reply to any command, at any stage of a night won or lost, fits in 80 
   stages = stages_of(garden, each(garden.almanac(), ""))
   expect stages[stages.size - 1].night.is_dawn()
   for stage in stages {
-    for word in "n e s w knit wait sleep look help almanac again next garden quit baa".words() {
+    for word in "n e s w knit wait sleep look help almanac again next garden wild quit baa".words() {
       for number in ["", "1", "99"] {
         var game = copy stage
         _ = game.say("{word} {number}")
@@ -136,6 +136,7 @@ test "asking for a page takes no turn" {
     ("help", "THE LAMB AND THE FROST"),
     ("almanac", "The almanac says"),
     ("gardens", "1  The Nursery Row"),
+    ("wild", "Half-hardy"),
   )
   page = game.say(line)
   expect page.contains(heading) and game == before
@@ -190,6 +191,92 @@ test "the packet and the sowing instructions name the garden that was asked for"
   heading = game.say("garden {number}").lines()[2]
   expect heading.contains(title.upper_ascii()) and heading.contains("No. {number} ")
   expect game.say("sleep").contains("{title} │")
+}
+
+test "a wild garden's pages give its number and its grade" {
+  set_time_limit(120s)
+  (number, grade, goal, frosts) = each(
+    (1, "Hardy", "2 of 3", 2),
+    (333, "Hardy", "2 of 3", 2),
+    (334, "Half-hardy", "3 of 5", 3),
+    (666, "Half-hardy", "3 of 5", 3),
+    (667, "Tender", "4 of 7", 4),
+    (999, "Tender", "4 of 7", 4),
+  )
+  var game = Game.new(:tended(:nursery_row))
+  page = game.say("wild {number}")
+  expect page.lines()[2].starts_with("│ WILD GARDEN  ")
+    and page.lines()[2].contains(" No. {number} │")
+  expect page.lines()[3].starts_with("│ {grade}. ")
+  expect page.contains("save {goal}")
+    and printed_squares(page).count(cell => shows_frost(cell)) == frosts
+  expect page.contains("24 on you + 0 on the ground") and page.contains("12 turns left")
+  dawn = game.say("sleep")
+  expect dawn.contains("FROST WINS") and dawn.contains(" Wild Garden {number} │")
+}
+
+test "a number gives the same wild garden, whatever was played before" {
+  var game = Game.new(:tended(:nursery_row))
+  pages = ["wild 500", "wait", "again", "garden 2", "sleep", "WILD500"].map(line => game.say(line))
+  expect pages[0] == pages[2] and pages[0] == pages[5]
+}
+
+test "wild garden 999 is the last" {
+  var game = Game.new(:wild(999))
+  for word in game.say("almanac").lines()[1].split(',') { _ = game.say(word) }
+  dawn = game.say("sleep")
+  expect dawn.contains("YOU WIN") and dawn.contains("\nThat was the last garden.")
+  before = game.say("look")
+  expect game.respond("next") == :refused(["Wild gardens are numbered 1 to 999."])
+  expect game.say("look") == before and before.contains("YOU WIN")
+}
+
+test "a feint wins The Long Border, and the wild gardens come next" {
+  set_time_limit(120s)
+  var game = Game.new(:tended(:nursery_row)), other = Game.new(:tended(:nursery_row))
+  dawn = ["garden 6", "e 3", "e 1", "e 2", "sleep"].map(line => game.say(line))[4]
+  expect dawn.contains("YOU WIN")
+    and dawn.contains("╌ 4 of 7")
+    and dawn.contains("╌ 6 of 24 stitches")
+  expect dawn.ends_with("Type next for another garden, again, or quit.")
+  expect game.say("next") == other.say("wild 1")
+  expect game.say("next") == other.say("wild 2")
+}
+
+test "a seedling that's alive at dawn is saved, though nothing loops it" {
+  var game = Game.new(:tended(:two_gates))
+  for word in "z z w3 z z z z k3".words() { _ = game.say(word) }
+  expect game.say("sleep").contains("YOU WIN") and game.night.stitches == 24
+}
+
+test "wild with a wrong number, or with none, changes nothing" {
+  var game = Game.new(:wild(3))
+  _ = game.say("wait")
+  for digits in ["0", "1000", "9223372036854775807", "99999999999999999999999"] {
+    expect game.say("wild {digits}") == "Wild gardens are numbered 1 to 999."
+  }
+
+  expect game.say("wild").lines() == [
+    "  1 to 333    Hardy       3 seedlings, 2 squares of frost",
+    "  334 to 666  Half-hardy  5 seedlings, 3 squares of frost",
+    "  667 to 999  Tender      7 seedlings, 4 squares of frost",
+    "Type wild and a number, as in wild 37.",
+  ]
+  page = game.say("look")
+  expect page.contains("WILD GARDEN") and page.contains("No. 3 ") and page.contains("11 turns left")
+}
+
+test "garden and a number leads from a wild garden back to the six" {
+  var game = Game.new(:wild(3))
+  expect game.say(each("garden 0", "garden 7"))
+    == "Gardens are numbered 1 to 6. Type gardens to see them, or wild for more."
+  expect game.say("garden 3").contains("THE FOUR WINDS")
+  expect game.say("next").contains("THE TWO GATES")
+}
+
+test "the rules and the list of gardens tell of wild" {
+  var game = Game.new(:tended(:nursery_row))
+  expect game.say(each("help", "gardens")).contains(" wild ")
 }
 
 test "typing what the almanac prints wins the garden" {

@@ -1,5 +1,6 @@
 // The printed rules, and the other pages that the player can ask for.
 import ./gardens { Garden, Tended }
+import ./grades { Grade }
 import ./paper
 
 pub const rules = """
@@ -23,7 +24,8 @@ pub const rules = """
     knit      go back along your wool   knit 2  go back just two
     wait      let a turn pass           sleep   wait until dawn
     again     start this night over     almanac give away how to win
-    gardens   list them all             look, help, quit
+    gardens   list the first six        wild    tell of 999 more
+    look, help, quit
   """
 
 pub fn garden_list() -> List<Text> {
@@ -31,6 +33,17 @@ pub fn garden_list() -> List<Text> {
     garden => "  {Garden.tended(garden).number()}  {paper.pad(garden.title, 17)}{garden.blurb}"
   )
   lines.push("Type garden and a number, as in garden 2.")
+  lines.push("There are 999 wild gardens too. Type wild to see their grades.")
+  lines
+}
+
+pub fn grade_list() -> List<Text> {
+  var lines = Grade.all.map(grade => {
+    numbers = paper.pad("{grade.first} to {grade.last}", 12)
+    "  {numbers}{paper.pad(grade.title, 12)}{grade.seedlings} seedlings, {grade.frosts} squares of frost"
+  })
+
+  lines.push("Type wild and a number, as in wild 37.")
   lines
 }
 
