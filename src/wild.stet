@@ -14,10 +14,17 @@ import ./night { Night }
 pub type WildGarden { pub readonly layout: Layout, pub readonly almanac: Text }
   claim blizzard.is_sure_to_win(Night.new(@layout), commands.orders_in(@almanac))
 
+// For these numbers, the first garden that passes the checks is still won by one move and sleep, so
+// the next is taken. Only playing Frost can tell, which is too slow to do as a garden opens, so
+// slow/gifts.sh finds them. A number is listed once for each garden to pass over.
+const redrawn: List<WildNumber> = [57, 100, 198, 331, 347, 545, 548, 731, 744, 771, 939, 964]
+
 // This takes a few milliseconds, so nothing keeps the result.
 pub fn lay_out(number: WildNumber) -> WildGarden {
   var rng = random.new(number)
-  next_garden(Grade.of(number), edit rng)
+  grade = Grade.of(number)
+  for _ in 0..redrawn.count(listed => listed == number) { _ = next_garden(grade, edit rng) }
+  next_garden(grade, edit rng)
 }
 
 fn next_garden(grade: Grade, edit rng: random.Rng) -> WildGarden {

@@ -1,3 +1,7 @@
+import crc
+import ./frost
+import ./forecast
+import ./night { Move }
 import ./board { square_count }
 import ./fixtures { expect_fair_midnight, layout_in }
 
@@ -59,4 +63,60 @@ test "all 999 keep the rules for midnight, and they differ" {
   }
 
   expect sharing.values().all(gardens => gardens <= 10)
+}
+
+// Players pass the numbers on, so the gardens mustn't change by accident. If they're meant to, run
+// slow/gifts.sh with `redrawn` emptied before you change this checksum.
+test "every number gives the garden that it always has" {
+  set_time_limit(300s)
+  var checksum: u32 = 0
+  for number in 1..=999 {
+    garden = lay_out(number)
+    checksum = crc.crc32(checksum, fixtures.plan_of(garden.layout) + garden.almanac)
+  }
+
+  expect checksum == 499_323_596
+}
+
+fn after_turn(night: Night, move: Move) -> Night {
+  moved = night.after_move(move)
+  moved.after_spread(frost.decide(moved).choice)
+}
+
+fn is_won_in_one_move(garden: WildGarden) -> Bool {
+  midnight = Night.new(garden.layout)
+  midnight.lamb_moves().any(move => {
+    var night = after_turn(midnight, move)
+    while not night.is_dawn() and night.survivors() >= night.survivors_needed() {
+      night = after_turn(night, :wait)
+    }
+
+    night.is_won()
+  })
+}
+
+// slow/gifts.sh tries all 999.
+test "one move and then sleep loses" {
+  set_time_limit(120s)
+  expect not is_won_in_one_move(lay_out(each(1, 333, 334, 666, 667, 999)))
+}
+
+// If this fails, Frost has probably changed, and slow/gifts.sh has to be run again.
+test "each number that's redrawn would have been a gift, and now isn't" {
+  set_time_limit(120s)
+  number = each(redrawn)
+  var rng = random.new(number)
+  expect is_won_in_one_move(next_garden(Grade.of(number), edit rng))
+  expect not is_won_in_one_move(lay_out(number))
+}
+
+test "no two moves make it safe to sleep" {
+  set_time_limit(120s)
+  midnight = Night.new(lay_out(each(1, 500, 999)).layout)
+  for first in midnight.lamb_moves() {
+    night = after_turn(midnight, first)
+    for second in night.lamb_moves() {
+      expect not forecast.is_safe_to_sleep(after_turn(night, second))
+    }
+  }
 }
