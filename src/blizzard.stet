@@ -26,16 +26,24 @@ pub spec fn is_sure_to_win(night: Night, orders: [Order]) -> Bool {
   }
 }
 
-pub proof fn every_garden_can_be_won(garden: Garden) {
+pub proof fn every_tended_garden_can_be_won(garden: Tended) {
   claim is_sure_to_win(garden.at_midnight(), almanac_orders(garden))
 
-  // A wild garden is checked as it's laid out, and its type's claim carries that here.
-  if garden is :tended(tended) {
-    // This fails if an edit leaves a garden whose almanac doesn't outlast the blizzard.
-    prove winnable.size == Tended.all.size and winnable[Int(tended)].garden == garden
+  // This fails if an edit leaves a garden whose almanac doesn't outlast the blizzard.
+  prove winnable.size == Tended.all.size and winnable[Int(garden)].garden == garden
 
-    was_checked(winnable[Int(tended)])
+  was_checked(winnable[Int(garden)])
+}
+
+// A wild garden is checked as it's laid out, and its type's claim carries that here. Nothing proves
+// that a draft ever passes, so the tests lay out all 999.
+pub proof fn every_garden_can_be_won(garden: Garden) {
+  claim if garden.at_midnight() returns midnight
+      and commands.orders_in(garden.almanac()) returns orders {
+    is_sure_to_win(midnight, orders)
   }
+
+  if garden is :tended(tended) { every_tended_garden_can_be_won(tended) }
 }
 
 proof fn was_checked(checked: Winnable) {
@@ -44,17 +52,17 @@ proof fn was_checked(checked: Winnable) {
 
 // A proof sees a constant's value, but not how it was worked out. So this type's claim carries what
 // `check` found.
-type Winnable { garden: Garden }
+type Winnable { garden: Tended }
   claim is_sure_to_win(@garden.at_midnight(), almanac_orders(@garden))
 
-const winnable: List<Winnable> = Tended.all.filter_map(tended => check(:tended(tended)))
+const winnable: List<Winnable> = Tended.all.filter_map(garden => check(garden))
 
-fn check(garden: Garden) -> Winnable? {
+fn check(garden: Tended) -> Winnable? {
   night = garden.at_midnight()
   if weathers(night, night.frost, almanac_orders(garden)) { Winnable { garden } } else { none }
 }
 
-fn almanac_orders(garden: Garden) -> List<Order> { commands.orders_in(garden.almanac()) }
+fn almanac_orders(garden: Tended) -> List<Order> { commands.orders_in(garden.almanac) }
 
 // The nights differ only in their frost, and the first one's is all within the blizzard.
 spec fn is_covered(night: Night, sample: Night, blizzard: Blizzard) -> Bool {

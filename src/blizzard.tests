@@ -1,6 +1,6 @@
 import ./fixtures { night_in }
 
-expect winnable.map(checked => checked.garden) == Tended.all.map(tended => Garden.tended(tended))
+expect winnable.map(checked => checked.garden) == Tended.all
 
 fn is_weathered(plan: Str, orders: [Order]) -> Bool {
   night = night_in(plan)

@@ -77,16 +77,16 @@ fn Tended.plan(self) -> Str {
   }
 }
 
-fn Garden.layout(self) -> layout.Layout {
-  match self {
-    :tended(tended) => layout.parse(tended.plan()) catch e {
-      panic("{tended.title} has a bad plan: {e}")
-    }
-    :wild(number) => wild.lay_out(number).layout
-  }
+pub fn Tended.at_midnight(self) -> Night {
+  Night.new(layout.parse(@plan()) catch e { panic("{@title} has a bad plan: {e}") })
 }
 
-pub fn Garden.at_midnight(self) -> Night { Night.new(@layout()) }
+pub fn Garden.at_midnight(self) -> Night {
+  match self {
+    :tended(tended) => tended.at_midnight()
+    :wild(number) => Night.new(wild.lay_out(number).layout)
+  }
+}
 
 pub fn Garden.almanac(self) -> Text {
   match self {

@@ -14,6 +14,9 @@ pub fn outlasts_two_moves(layout: Layout) -> Bool {
 
 // Tries every way to make this many moves. `calm` has no frost, so none is in the lamb's way.
 fn keeps_in_reach(calm: Night, frost: Blizzard, moves: Int) -> Bool {
+  proved require calm.to_move is :lamb and moves <= calm.turns_left
+  proved require every square in 0..board.square_count { not calm.frost[square] }
+
   if not reaches_too_many(calm, frost) { return false }
   if moves <= 0 { return true }
   for move in calm.lamb_moves() {
@@ -39,6 +42,8 @@ fn reaches_too_many(calm: Night, frost: Blizzard) -> Bool {
 // After any first move, Frost has a raid that would beat a lamb that then slept. Frost doesn't know
 // that the lamb is asleep, so it may still drop the raid, and only playing the night can tell.
 pub fn invites_a_raid(midnight: Night) -> Bool {
+  proved require midnight.to_move is :lamb and not midnight.is_dawn()
+
   too_many = midnight.seedlings() - midnight.survivors_needed() + 1
   midnight.lamb_moves().all(move => {
     moved = midnight.after_move(move) catch _ { panic("a listed move is legal") }
