@@ -135,6 +135,14 @@ pub fn spread(blizzard: Blizzard, night: Night) -> Blizzard {
     }
   }
 
+  // It takes no other squares.
+  claim every square in 0..square_count {
+    if result[square] and not blizzard[square] {
+      not is_barred(night, square)
+        and any from in 0..square_count { blizzard[from] and touches(from, square) }
+    }
+  }
+
   var wider = blizzard
   for square in 0..square_count {
     if night.ground[square] is :stone or night.strand.has(square) { continue }

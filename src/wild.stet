@@ -13,6 +13,7 @@ import ./night { Night }
 // `almanac` is a way to win, as the player would type it, after which the lamb can sleep.
 pub type WildGarden { pub readonly layout: Layout, pub readonly almanac: Text }
   claim blizzard.is_sure_to_win(Night.new(@layout), commands.orders_in(@almanac))
+  claim gift.stays_unsafe(Night.new(@layout), 2)
 
 // For these numbers, the first garden that passes the checks is still won by one move and sleep, so
 // the next is taken. Only playing Frost can tell, which is too slow to do as a garden opens, so
