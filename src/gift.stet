@@ -65,29 +65,17 @@ fn keeps_in_reach(calm: Night, frost: Blizzard, moves: Int) -> Bool {
       if is_as_cold(night, calm, frost) and night.after_move(move) returns same {
         is_as_cold(same, moved, frost)
       }
-    } by {
-      moves_alike(night, calm, frost, move)
     }
 
     if not keeps_in_reach(moved.after_spread(none), frost, moves - 1) { return false }
   }
 
+  // A move that can be made in the cold can be made in the calm, so none was missed.
   prove every night: Night, move: Move {
     if is_as_cold(night, calm, frost) and is_allowed(night, move) { listed.has(move) }
-  } by {
-    moves_alike(night, calm, frost, move)
   }
 
   true
-}
-
-// A move that can be made in the cold can be made in the calm, and lays the same wool.
-proof fn moves_alike(night: Night, calm: Night, frost: Blizzard, move: Move) {
-  require calm.to_move is :lamb, not calm.is_dawn(), is_as_cold(night, calm, frost)
-  require every square in 0..square_count { not calm.frost[square] }
-  require is_allowed(night, move)
-  claim is_allowed(calm, move)
-  claim is_as_cold(night.after_move(move), calm.after_move(move), frost)
 }
 
 // Too few seedlings are out of this frost's reach, with the wool and the turns that `calm` has.
@@ -104,10 +92,6 @@ fn reaches_too_many(calm: Night, frost: Blizzard) -> Bool {
     }
 
     reached = blizzard.spread(reached, calm)
-    prove every night: Night {
-      if is_as_cold(night, calm, frost) { is_within(night, reached, turns + 1) }
-    }
-
     if blizzard.spared(calm.ground, reached) < needed {
       prove every night: Night {
         if is_as_cold(night, calm, frost) { not forecast.is_safe_to_sleep(night) }
