@@ -1,10 +1,11 @@
 # Notes
 
 ## Open questions about the spec
-None.
+1. **Should a chill that leaves no sure way to win be allowed?** The ticket allows any bare square beside the wall, but rule 6 says that every garden can be won, and about a third of those squares would break it. `chill e7` in The Nursery Row is one. Rule 6 is kept, so they're refused, in words that the ticket doesn't give. Allowing them means letting chilled gardens off rule 6, and having `almanac` say that it knows no way.
+2. **Is the usual test of a sure way too strict for chills?** As for every other garden, a way counts as sure only if most seedlings are where no Frost could get by dawn. A few refused chills, all in wild gardens, could still be won, because Frost has time for any one seedling but not for enough of them together. `chill c1` in wild garden 30 is one, by `w3`, `n3`, `n1`. Allowing those needs a finer check, with a proof of its own.
 
 ## What must always hold
-These hold in the six gardens and in the 999 wild ones.
+These hold in the six gardens and in the 999 wild ones, chilled or not, except that 10 to 14 describe wild gardens unchilled.
 
 1. The wool on me and the wool on the ground always add up to the same length.
 2. My wool is one unbroken strand, from the peg to me.
@@ -20,6 +21,9 @@ These hold in the six gardens and in the 999 wild ones.
 12. At midnight a wild garden has two to eight stones, and no plant twice. All its frost lies beside the wall. No seedling is snug or frozen, and each is at least 3 away. I can run in at least two directions.
 13. No wild garden is a gift. Sleeping from midnight loses, and so does any one move and then `sleep`. No two moves get me told that enough are out of Frost's reach.
 14. No two wild gardens have the same layout, even mirrored or with other plants in the same squares. No more than ten share an almanac.
+15. At midnight, a chilled garden differs from the unchilled one by that one square of frost alone.
+16. A `chill` that's refused costs me nothing.
+17. A garden that I open by number or by `next` is unchilled and always the same, whatever I chilled before.
 
 ## Other rules that a player would notice
 - The lamb moves first. Its dash is set by its size at the start of the turn, and limits knitting too.
@@ -40,7 +44,13 @@ These hold in the six gardens and in the 999 wild ones.
 - `garden` with any digits that aren't 1 to 6 is refused with "Gardens are numbered 1 to 6. Type gardens to see them, or wild for more."
 - Zeros before a number don't count, so `wild 007` is wild garden 7.
 - `wild` alone prints the grades and how to open one. The rules page and `gardens` both tell of it.
-- A wild garden's packet is headed `WILD GARDEN` and `No. 37`, over a line that begins with its grade. Its sowing instructions name it `Wild Garden 37`.
+- A wild garden's packet is headed `WILD GARDEN` and `No. 37`, over a line that begins with its grade unless it's chilled. Its sowing instructions name it `Wild Garden 37`.
+- `chill f1` starts the present garden over with frost at f1 too, from any stage of a night. `again` keeps the chill, and another `chill` takes its place.
+- The line under a chilled packet's heading reads `Chilled at f1.`, and the sowing instructions add `, chilled at f1` to the garden's name. The rules page tells of `chill`.
+- `chill` alone, or with anything but a square beside the wall, is refused with "Name a square beside the wall, as in chill f1." `chillf1` isn't a command.
+- A square beside the wall that has a stone, a seedling, frost or the lamb at midnight in the unchilled garden is refused with "That square isn't bare at midnight."
+- A chill for which there's no sure way to win is refused with "The almanac knows no sure way to win with frost there. Try another square."
+- A chilled garden keeps its almanac if that's still sure to win, and otherwise gets a new one.
 - The almanac's way is sure to win, but needn't be the shortest, or save every seedling.
 - Commands may be in either case. `north`, `up`, `k`, `back`, `z`, `rules`, `?`, `q` and the like work too.
 - The end of the input is the same as `quit`. The exit code is 0 whoever won.
