@@ -55,11 +55,28 @@ pub fn direction_to(from: Square, to: Square) -> Direction? {
   Direction.all.first_where(direction => neighbor(from, direction) == to)
 }
 
+pub fn is_beside_wall(square: Square) -> Bool {
+  claim result == (square % 11 is 0 | 10 or square / 11 is 0 | 6)
+
+  Direction.all.any(direction => neighbor(square, direction) is none)
+}
+
 // The name that the packet's margins give a square, such as "c4".
 pub fn name(square: Square) -> Text { "{Char(u8('a' + square % width))}{square / width + 1}" }
+
+pub fn square_named(text: Str) -> Square? {
+  for square in 0..square_count {
+    if name(square) == text { return square }
+  }
+
+  none
+}
 
 expect neighbor(0, :east) == 1 and neighbor(0, :south) == 11
 expect neighbor(0, :north) is none and neighbor(11, :west) is none
 expect neighbor(10, :east) is none and neighbor(76, :south) is none
 expect direction_to(12, 1) == :north and direction_to(10, 11) is none
 expect name(0) == "a1" and name(76) == "k7"
+expect square_named("a1") == 0 and square_named("f2") == 16 and square_named("k7") == 76
+expect square_named(each("", "f", "1", "l1", "a0", "a8", "a11", "f01", "f 1", "1f")) is none
+expect is_beside_wall(each(0, 5, 33, 43, 71, 76)) and not is_beside_wall(each(12, 20, 56, 64))

@@ -97,8 +97,7 @@ fn choose_beds(plot: Layout, way: Ramble, seedlings: Size, edit rng: Rng) -> Lis
   sheltered + rng.sample(open.filter(square => not sheltered.has(square)), seedlings - needed)
 }
 
-const beside_the_wall =
-  squares_where(square => Direction.all.any(direction => board.neighbor(square, direction) is none))
+const beside_the_wall = squares_where(board.is_beside_wall)
 
 fn squares_where(is_wanted: fn(Square) -> Bool) -> List<Square> {
   var squares = List<Square>()
