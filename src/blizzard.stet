@@ -164,3 +164,12 @@ pub fn spared(ground: [Ground; square_count], blizzard: Blizzard) -> Int {
 
   count
 }
+
+// The farthest that the lamb can run this way without meeting the blizzard.
+pub fn room_to_run(night: Night, direction: Direction, reached: Blizzard) -> Int {
+  step = direction.east_step + direction.south_step * board.width
+  longest = night.longest_run(direction)
+  var room = 0
+  while room < longest and not reached[night.lamb() + step * (room + 1)] { room += 1 }
+  room
+}

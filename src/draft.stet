@@ -52,7 +52,7 @@ fn ramble(plot: Layout, edit rng: Rng) -> Ramble? {
   var is_clockwise = rng.below(2) == 0
   for _ in 0..between(fewest_runs, most_runs, edit rng) {
     direction = Direction.all[heading]
-    room = room_to_run(night, direction, reached)
+    room = blizzard.room_to_run(night, direction, reached)
     if room == 0 { break }
 
     // Long runs make roomier loops, so this takes the longer of two.
@@ -63,7 +63,7 @@ fn ramble(plot: Layout, edit rng: Rng) -> Ramble? {
     night = moved.after_spread(moved.frost_choices().first())
 
     // Going straight on after stopping short would waste a turn.
-    if distance < room or rng.below(3) > 0 or room_to_run(night, direction, reached) == 0 {
+    if distance < room or rng.below(3) > 0 or blizzard.room_to_run(night, direction, reached) == 0 {
       if rng.below(4) == 0 { is_clockwise = not is_clockwise }
       heading = (heading + if is_clockwise { 1 } else { 3 }) % 4
     }
@@ -72,15 +72,6 @@ fn ramble(plot: Layout, edit rng: Rng) -> Ramble? {
   if words.size < fewest_runs { return none }
   for _ in 0..night.turns_left { reached = blizzard.spread(reached, night) }
   Ramble { words, strand: night.strand, reached }
-}
-
-// The farthest that the lamb can run this way without meeting the blizzard.
-fn room_to_run(night: Night, direction: Direction, reached: Blizzard) -> Int {
-  step = direction.east_step + direction.south_step * board.width
-  longest = night.longest_run(direction)
-  var room = 0
-  while room < longest and not reached[night.lamb() + step * (room + 1)] { room += 1 }
-  room
 }
 
 // Chooses a square for each seedling. Enough to win are sheltered, and the rest may be anywhere.

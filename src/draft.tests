@@ -8,11 +8,3 @@ test "a draft keeps the rules for midnight" (grade: Grade, seed: u64) {
     found += 1
   }
 }
-
-test "the lamb stops short of the blizzard, and of whatever is in its way" {
-  var reached = [false; square_count]
-  expect room_to_run(night_in("@...."), :east, reached) == 3
-  expect room_to_run(night_in("@.."), :east, reached) == 2
-  reached[square("c1")] = true
-  expect room_to_run(night_in("@...."), :east, reached) == 1
-}

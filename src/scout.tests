@@ -1,0 +1,26 @@
+import ./commands
+import ./fixtures { night_in }
+
+test "the way has as few runs as it can" {
+  expect find_way(night_in("*....P\n####.\n@....")) == "e3 e1 n2"
+  expect find_way(night_in("*....P\n####.\n.@...")) == "e3 n2"
+  expect find_way(night_in("*#@P")) == ""
+}
+
+test "there's no way if some Frost could be through the gate first" {
+  expect find_way(night_in("*..P\n##.\n@..")) == "e2 n2"
+  expect find_way(night_in("#*.P\n##.\n@..")) is none
+}
+
+test "there's no way if the lamb can only save half" {
+  expect find_way(night_in("P*.B\n##@")) is none
+  expect find_way(night_in("P*.BT\n##@")) == "n1"
+}
+
+test "where the almanac only runs, it finds a sure way that is at least as short" {
+  garden = each(fixtures.sample_gardens.filter(garden => garden != :tended(:two_gates)))
+  midnight = garden.at_midnight()
+  orders = commands.orders_in(find_way(midnight) else panic("there's a way"))
+  expect blizzard.weathers(midnight, midnight.frost, orders)
+  expect orders.size <= garden.almanac().words().count()
+}
