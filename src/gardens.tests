@@ -1,4 +1,5 @@
 import ./board
+import ./chill { Chill }
 import ./commands
 import ./fixtures { sample_gardens }
 import ./frost
@@ -75,6 +76,14 @@ test "it does in every wild garden too" {
     garden = wild.lay_out(number)
     expect_sure_win(fixtures.plan_of(garden.layout), garden.almanac)
     expect garden.almanac.words().count() < 12  // So there's some night left to sleep through.
+  }
+}
+
+test "it does in a chilled garden too" {
+  garden = each(sample_gardens)
+  for square in 0..board.square_count {
+    chilled = Chill(garden, square) catch _ { continue }
+    expect_sure_win(fixtures.plan_of(chilled.layout), chilled.almanac)
   }
 }
 

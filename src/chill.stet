@@ -1,0 +1,49 @@
+// Chills a garden with one more square of frost. Every garden can be won, so a chill needs an
+// almanac too, and is refused if there's none to be had.
+import ./blizzard
+import ./board { Square }
+import ./commands
+import ./gardens { Garden }
+import ./layout { Layout }
+import ./night { Night }
+import ./scout
+
+// `almanac` is a way to win, as the player would type it, after which the lamb can sleep.
+pub type Chill {
+  pub readonly square: Square,
+  pub readonly layout: Layout,
+  pub readonly almanac: Text,
+}
+
+pub table Refusal | message: Str {
+  not_beside_wall | "Name a square beside the wall, as in chill f1."
+  not_bare        | "That square isn't bare at midnight."
+  no_sure_way     | "The almanac knows no sure way to win with frost there. Try another square."
+}
+
+pub fn Chill.new(garden: Garden, square: Square) -> Chill {
+  if not board.is_beside_wall(square) { fail Refusal.not_beside_wall }
+  unchilled = garden.at_midnight()
+  if unchilled.ground[square] is not :soil
+      or unchilled.frost[square]
+      or unchilled.lamb() == square {
+    fail Refusal.not_bare
+  }
+
+  var frost = unchilled.frost
+  frost[square] = true
+  layout = Layout { ground: unchilled.ground, frost, peg: unchilled.lamb() }
+
+  // The garden's own almanac comes first, since it may knit or wait, and the scout never does.
+  if check(square, layout, garden.almanac()) is some(chill) { return chill }
+  way = scout.find_way(Night.new(layout)) else fail Refusal.no_sure_way
+  check(square, layout, way) else panic("the scout's way outlasts the blizzard")
+}
+
+fn check(square: Square, layout: Layout, almanac: Str) -> Chill? {
+  if not blizzard.weathers(Night.new(layout), layout.frost, commands.orders_in(almanac)) {
+    return none
+  }
+
+  Chill { square, layout, almanac }
+}
