@@ -1,5 +1,5 @@
 // What the player types, and the move that it asks for.
-import ./board { Direction }
+import ./board { Direction, Square }
 import ./night { Distance, Move, Night, dash, is_allowed }
 
 // A move as it's typed. With no distance, the lamb goes as far as it can.
@@ -17,11 +17,16 @@ pub type Command =
   | garden(Int?)  // The number is none if it's too large for an Int.
   | list_grades
   | wild(Int?)
+  | chill(Square?)  // The square is none if the rest of the line doesn't name one.
   | quit
 
 // Returns none for a line that isn't a command. A number may follow its word with no space.
 pub fn parse(line: Str) -> Command? {
   typed = line.trim().lower_ascii()
+  if typed.words().first() == "chill" {
+    return :chill(board.square_named(typed.trim_prefix("chill").trim()))
+  }
+
   digits_at = typed.bytes.find_where(byte => byte.is_digit()) else typed.size
   word = typed[..digits_at].trim()
   digits = typed[digits_at..]

@@ -50,6 +50,13 @@ test "so is a wild garden's" {
   expect parse("wild {each("-1", "+1", "1 2", "1x", "1.0", "1_0")}") is none
 }
 
+test "chill takes one square, in either case" {
+  expect parse(each("chill f1", "CHILL F1", " Chill \t f1 ")) == :chill(5)
+  expect parse("chill {each("", "frost", "l1", "a8", "1", "f 1", "f1 g1", "chill f1", "é1")}")
+    == :chill(none)
+  expect parse(each("chilly", "chillf1", "chilled f1")) is none
+}
+
 test "no line makes the parser panic" (line: Text) { _ = parse(line) }
 
 fn move_for(line: Str, night: Night) -> Move {

@@ -1,5 +1,6 @@
 // A sitting at the game: it takes the lines that the player types, and returns the lines to print.
 import ./board { Square, square_count }
+import ./chill { Chill, Refusal }
 import ./commands { Order }
 import ./forecast
 import ./frost
@@ -19,11 +20,18 @@ const you_can_sleep = "Enough are out of Frost's reach. You can sleep, save more
 
 pub type Reply = lines(List<Text>) | refused(List<Text>) | goodbye
 
-pub type Game { garden: Garden, night: Night, newest_frost: Square? = none }
+pub type Game { garden: Garden, chill: Chill? = none, night: Night, newest_frost: Square? = none }
   // Frost has always had its one answer by the time that the player is asked again.
   claim @night.to_move is :lamb
 
-pub fn Game.new(garden: Garden) -> Game { Game { garden, night: garden.at_midnight() } }
+pub fn Game.new(garden: Garden, chill: Chill? = none) -> Game {
+  night = if chill is some(chilled) { Night.new(chilled.layout) } else { garden.at_midnight() }
+  Game { garden, chill, night }
+}
+
+fn Game.almanac(self) -> Text {
+  if @chill is some(chill) { chill.almanac } else { @garden.almanac() }
+}
 
 pub fn Game.opening(self) -> List<Text> { rules() + @view([]) }
 
@@ -133,8 +141,9 @@ pub fn Game.respond(edit self, line: Str) -> Reply {
     :sleep => @sleep()
     :look => :lines(@view([]))
     :help => :lines(rules())
-    :almanac => :lines(help.almanac(@garden))
-    :again => @visit(@garden)
+    :almanac => :lines(help.almanac(@almanac()))
+    :again => @visit(@garden, @chill)
+    :chill(square) => @chill_at(square else return refuse(Refusal.not_beside_wall.message))
     :next => @visit(@garden.next() else return refuse(no_such_wild_garden))
     :garden(number) => @visit(Garden.from_number(number) else return refuse(no_such_garden))
     :list_gardens => :lines(help.garden_list())
@@ -148,9 +157,14 @@ fn refuse(reason: Str) -> Reply { :refused(wrap(reason)) }
 fn wrap(text: Str) -> List<Text> { paper.paragraph("", text, screen_width) }
 
 // Starts a new night, with the lamb whole again.
-fn Game.visit(edit self, garden: Garden) -> Reply {
-  self = Game.new(garden)
+fn Game.visit(edit self, garden: Garden, chill: Chill? = none) -> Reply {
+  self = Game.new(garden, chill)
   :lines(@view([]))
+}
+
+fn Game.chill_at(edit self, square: Square) -> Reply {
+  chill = Chill(@garden, square) catch reason { return refuse(reason.message) }
+  @visit(@garden, chill)
 }
 
 fn rules() -> List<Text> { help.rules.lines().map(line => "{line}") }
@@ -197,11 +211,11 @@ fn Game.let_frost_answer(edit self, moved: Night) -> Text {
 // The packet, the news of the turn, and then what the player can do next.
 fn Game.view(self, news: [Text]) -> List<Text> {
   var lines: List<Text> = [""]
-  lines.append(packet.draw(@garden, @night, @newest_frost))
+  lines.append(packet.draw(@garden, @night, @newest_frost, @chill?.square))
   for item in news { lines.append(wrap(item)) }
   if @night.is_dawn() {
     lines.push("")
-    lines.append(sowing.instructions(@garden, @night))
+    lines.append(sowing.instructions(@garden, @night, @chill?.square))
   }
 
   lines.append(wrap(@prompt()))

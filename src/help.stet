@@ -25,6 +25,7 @@ pub const rules = """
     wait      let a turn pass           sleep   wait until dawn
     again     start this night over     almanac give away how to win
     gardens   list the first six        wild    tell of 999 more
+    chill f1  start over with more frost, on a bare square beside the wall
     look, help, quit
   """
 
@@ -47,9 +48,9 @@ pub fn grade_list() -> List<Text> {
   lines
 }
 
-pub fn almanac(garden: Garden) -> List<Text> {
+pub fn almanac(way: Str) -> List<Text> {
   [
     "The almanac says: from midnight, type these a line at a time, and then sleep.",
-    "  {garden.almanac().replace(" ", ", ").replace("z", "wait")}",
+    "  {way.replace(" ", ", ").replace("z", "wait")}",
   ]
 }

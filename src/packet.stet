@@ -10,11 +10,16 @@ import ./portrait
 const width = 41
 
 // `newest_frost` is the square that Frost has just taken.
-pub fn draw(garden: Garden, night: Night, newest_frost: Square?) -> List<Text> {
+pub fn draw(
+  garden: Garden,
+  night: Night,
+  newest_frost: Square?,
+  chilled_at: Square? = none,
+) -> List<Text> {
   spreads = forecast.of(night)
   var lines: List<Text> = [
     paper.justify(garden.title().upper_ascii(), "No. {garden.number()}", width),
-    garden.blurb(),
+    if chilled_at is some(square) { "Chilled at {board.name(square)}." } else { garden.blurb() },
   ]
   lines.append(sowing_plan(night, spreads, newest_frost))
   goal = "save {night.survivors_needed()} of {night.seedlings()}"

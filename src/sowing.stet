@@ -1,5 +1,5 @@
 // The sowing instructions that close a night: what grew, and what it cost.
-import ./board { square_count }
+import ./board { Square, square_count }
 import ./gardens { Garden }
 import ./night { Night, Stitches, fleece }
 import ./paper
@@ -8,10 +8,12 @@ import ./portrait
 
 const width = 72
 
-pub fn instructions(garden: Garden, night: Night) -> List<Text> {
+pub fn instructions(garden: Garden, night: Night, chilled_at: Square? = none) -> List<Text> {
   require night.is_dawn()
 
-  var lines: List<Text> = [paper.justify("SOWING INSTRUCTIONS", garden.full_name(), width), ""]
+  var name = garden.full_name()
+  if chilled_at is some(square) { name.add(", chilled at {board.name(square)}") }
+  var lines: List<Text> = [paper.justify("SOWING INSTRUCTIONS", name, width), ""]
   lines.push(paper.heading("WHAT GREW", "{night.survivors()} of {night.seedlings()}", width))
   for plant in plants_in(night, is_frozen: false) {
     lines.append(entry(plant.title(), harvest(plant)))
