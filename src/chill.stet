@@ -1,7 +1,7 @@
 // Chills a garden with one more square of frost. Every garden can be won, so a chill needs an
 // almanac too, and is refused if there's none to be had.
 import ./blizzard
-import ./board { Square }
+import ./board { Square, square_count }
 import ./commands
 import ./gardens { Garden }
 import ./layout { Layout }
@@ -14,6 +14,7 @@ pub type Chill {
   pub readonly layout: Layout,
   pub readonly almanac: Text,
 }
+  claim blizzard.is_sure_to_win(Night.new(@layout), commands.orders_in(@almanac))
 
 pub table Refusal | message: Str {
   not_beside_wall | "Name a square beside the wall, as in chill f1."
@@ -21,7 +22,31 @@ pub table Refusal | message: Str {
   no_sure_way     | "The almanac knows no sure way to win with frost there. Try another square."
 }
 
+// The two nights differ by frost on this square, and by nothing else.
+pub spec fn differs_by_frost_at(unchilled: Night, chilled: Night, square: Square) -> Bool {
+  chilled.ground == unchilled.ground
+    and chilled.strand == unchilled.strand
+    and chilled.stitches == unchilled.stitches
+    and chilled.turns_left == unchilled.turns_left
+    and chilled.to_move == unchilled.to_move
+    and chilled.frost[square]
+    and every at in 0..square_count { (chilled.frost[at] != unchilled.frost[at]) == (at == square) }
+}
+
+pub spec fn is_bare(night: Night, square: Square) -> Bool {
+  night.ground[square] is :soil and not night.frost[square] and not night.strand.has(square)
+}
+
 pub fn Chill.new(garden: Garden, square: Square) -> Chill {
+  claim if succeeds {
+    result.square == square
+      and differs_by_frost_at(garden.at_midnight(), Night.new(result.layout), square)
+  }
+
+  claim (fails Refusal.not_beside_wall) == not board.is_beside_wall(square)
+  claim (fails Refusal.not_bare)
+    == (board.is_beside_wall(square) and not is_bare(garden.at_midnight(), square))
+
   if not board.is_beside_wall(square) { fail Refusal.not_beside_wall }
   unchilled = garden.at_midnight()
   if unchilled.ground[square] is not :soil

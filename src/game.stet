@@ -1,6 +1,7 @@
 // A sitting at the game: it takes the lines that the player types, and returns the lines to print.
+import ./blizzard
 import ./board { Square, square_count }
-import ./chill { Chill, Refusal }
+import ./chill { Chill, Refusal, differs_by_frost_at }
 import ./commands { Order }
 import ./forecast
 import ./frost
@@ -23,14 +24,37 @@ pub type Reply = lines(List<Text>) | refused(List<Text>) | goodbye
 pub type Game { garden: Garden, chill: Chill? = none, night: Night, newest_frost: Square? = none }
   // Frost has always had its one answer by the time that the player is asked again.
   claim @night.to_move is :lamb
+  claim is_chill_of(@garden, @chill)
+
+// At midnight, a chilled garden differs from the unchilled one by that one square of frost alone.
+spec fn is_chill_of(garden: Garden, chill: Chill?) -> Bool {
+  some(chilled) = chill else return true
+  differs_by_frost_at(garden.at_midnight(), Night.new(chilled.layout), chilled.square)
+}
 
 pub fn Game.new(garden: Garden, chill: Chill? = none) -> Game {
+  proved require is_chill_of(garden, chill)
+
   night = if chill is some(chilled) { Night.new(chilled.layout) } else { garden.at_midnight() }
   Game { garden, chill, night }
 }
 
 fn Game.almanac(self) -> Text {
   if @chill is some(chill) { chill.almanac } else { @garden.almanac() }
+}
+
+spec fn midnight_of(game: Game) -> Night {
+  if game.chill is some(chill) { Night.new(chill.layout) } else { game.garden.at_midnight() }
+}
+
+// Chilled or not, the night that `again` starts is won by the way that `almanac` gives.
+pub proof fn every_game_can_be_won(game: Game) {
+  claim if midnight_of(game) returns midnight
+      and commands.orders_in(game.almanac()) returns orders {
+    blizzard.is_sure_to_win(midnight, orders)
+  }
+
+  blizzard.every_garden_can_be_won(game.garden)
 }
 
 pub fn Game.opening(self) -> List<Text> { rules() + @view([]) }
@@ -45,6 +69,7 @@ spec fn is_one_turn(before: Game, move: Move, after: Game) -> Bool {
     and is_lawful(moved, after.newest_frost)
     and after.night == moved.after_spread(after.newest_frost)
     and after.garden == before.garden
+    and after.chill == before.chill
 }
 
 // Only frost has changed, and it has only grown, by at most a square for each turn that has passed.
@@ -63,20 +88,26 @@ spec fn frosted(night: Night) -> Int { night.frost.count(is_frozen => is_frozen)
 // It's midnight in the game's garden.
 spec fn has_started(game: Game, reply: Reply) -> Bool {
   reply is :lines(_)
-    and game.night == game.garden.at_midnight()
+    and game.night == midnight_of(game)
     and game.night.stitches == 24
     and game.night.turns_left == 12
 }
 
-// It's midnight in the garden with this number, or else there's no such garden.
+// It's midnight in the garden with this number, unchilled, or else there's no such garden.
 spec fn has_visited(game: Game, number: Int, reply: Reply) -> Bool {
   if not 1 <= number <= 6 { return reply is :refused(_) }
-  game.garden is :tended(tended) and Int(tended) == number - 1 and has_started(game, reply)
+  game.garden is :tended(tended)
+    and Int(tended) == number - 1
+    and game.chill is none
+    and has_started(game, reply)
 }
 
 spec fn has_visited_wild(game: Game, number: Int, reply: Reply) -> Bool {
   if not 1 <= number <= 999 { return reply is :refused(_) }
-  game.garden is :wild(opened) and opened == number and has_started(game, reply)
+  game.garden is :wild(opened)
+    and opened == number
+    and game.chill is none
+    and has_started(game, reply)
 }
 
 pub fn Game.respond(edit self, line: Str) -> Reply {
@@ -114,13 +145,17 @@ pub fn Game.respond(edit self, line: Str) -> Reply {
     (result is :lines(_)) == not before.night.is_dawn()
       and @night.is_dawn()
       and @garden == before.garden
+      and @chill == before.chill
       and has_lain_still(before.night, @night)
   }
 
   // A lamb that's been told that it can sleep, and does, wins.
   claim if asked is some(:sleep) and before.prompt() == you_can_sleep { @night.is_won() }
 
-  claim if asked is some(:again) { @garden == before.garden and has_started(self, result) }
+  claim if asked is some(:again) {
+    @garden == before.garden and @chill == before.chill and has_started(self, result)
+  }
+
   claim if asked is some(:next) {
     match before.garden {
       :tended(:long_border) => has_visited_wild(self, 1, result)
@@ -131,7 +166,19 @@ pub fn Game.respond(edit self, line: Str) -> Reply {
 
   claim if asked is some(:garden(some(number))) { has_visited(self, number, result) }
   claim if asked is some(:wild(some(number))) { has_visited_wild(self, number, result) }
-  claim if asked is some(:garden(none) | :wild(none)) { result is :refused(_) }
+  claim if asked is some(:garden(none) | :wild(none) | :chill(none)) { result is :refused(_) }
+
+  // A chill starts the same garden over, and whatever came before, only its own frost is added.
+  claim if asked is some(:chill(some(square))) {
+    if Chill(before.garden, square) returns chill {
+      @garden == before.garden
+        and @chill == chill
+        and has_started(self, result)
+        and differs_by_frost_at(before.garden.at_midnight(), @night, square)
+    } else {
+      result is :refused(_)
+    }
+  }
 
   command = commands.parse(line)
     else return refuse("That isn't something a lamb can do. Try n, e 2, knit, wait or help.")
@@ -158,6 +205,8 @@ fn wrap(text: Str) -> List<Text> { paper.paragraph("", text, screen_width) }
 
 // Starts a new night, with the lamb whole again.
 fn Game.visit(edit self, garden: Garden, chill: Chill? = none) -> Reply {
+  proved require is_chill_of(garden, chill)
+
   self = Game.new(garden, chill)
   :lines(@view([]))
 }
@@ -181,7 +230,7 @@ fn Game.obey(edit self, order: Order) -> Reply {
 }
 
 fn Game.sleep(edit self) -> Reply {
-  claim result is :lines(_) and @night.is_dawn() and @garden == old @garden
+  claim result is :lines(_) and @night.is_dawn() and @garden == old @garden and @chill == old @chill
   claim has_lain_still(old @night, @night)
   claim if forecast.is_safe_to_sleep(old @night) { @night.is_won() }
 

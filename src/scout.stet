@@ -4,11 +4,13 @@ import ./board { Direction, Square }
 import ./night { Night }
 
 // The runs so far as they'd be typed, a sample night after them, and where the blizzard has got to.
-data Trail { words: List<Text>, night: Night, reached: Blizzard }
+data Trail { words: List<Text>, night: Night, reached: Blizzard } where night.to_move is :lamb
 
 // Returns the fewest runs that outlast the blizzard, as the player would type them. It tries every
 // series of runs, but never knits or waits.
 pub fn find_way(midnight: Night) -> Text? {
+  require midnight.to_move is :lamb
+
   var trails = Deque.of([Trail { words: [], night: midnight, reached: midnight.frost }])
   var laid = Set<List<Square>>()
   while trails.pop_front() is some(trail) {
