@@ -2,7 +2,7 @@
 
 ## Open questions about the spec
 1. **Should a chill that leaves no sure way to win be allowed?** The ticket allows any bare square beside the wall, but rule 6 says that every garden can be won, and about a third of those squares would break it. `chill e7` in The Nursery Row is one. Rule 6 is kept, so they're refused, in words that the ticket doesn't give. Allowing them means letting chilled gardens off rule 6, and having `almanac` say that it knows no way.
-2. **Is the usual test of a sure way too strict for chills?** As for every other garden, a way counts as sure only if most seedlings are where no Frost could get by dawn. A few refused chills, all in wild gardens, could still be won, because Frost has time for any one seedling but not for enough of them together. `chill c1` in wild garden 30 is one, by `w3`, `n3`, `n1`. Allowing those needs a finer check, with a proof of its own.
+2. **Is the usual test of a sure way too strict for chills?** As for every other garden, a way counts as sure only if most seedlings are where no Frost could get by dawn. At least 180 of the 8,792 chills that are refused that way could still be won, all of those in wild gardens, because Frost has time for any one seedling but not for enough of them together. `chill c1` in wild garden 30 is one, by `w3`, `n3`, `n1`. Allowing those needs a finer check, with a proof of its own.
 
 ## What must always hold
 These hold in the six gardens and in the 999 wild ones, chilled or not, except that 10 to 14 describe wild gardens unchilled.

@@ -1,6 +1,6 @@
 # The Lamb and the Frost
 
-A board game for the terminal. You are a knitted lamb on the last cold night of spring. Run, and you leave a stitch of yourself on every square. Then Frost, who looks three turns ahead, spreads by one. It can't cross wool, so loop the seedlings, and have most of them alive at dawn. There are six gardens, and then 999 wild ones that the game lays out, in three grades.
+A board game for the terminal. You are a knitted lamb on the last cold night of spring. Run, and you leave a stitch of yourself on every square. Then Frost, who looks three turns ahead, spreads by one. It can't cross wool, so loop the seedlings, and have most of them alive at dawn. There are six gardens, and then 999 wild ones that the game lays out, in three grades. Any of them can be chilled with one more square of frost.
 
 ```
 ╭───────────────────────────────────────────╮
@@ -42,6 +42,7 @@ It needs 80 columns and UTF-8, and prints the rules as it starts. Type one of th
 | `wait`, `sleep` | let one turn pass, or the rest of the night |
 | `again`, `next`, `gardens`, `garden 3` | start over, or go to another garden |
 | `wild`, `wild 37` | see the grades of wild garden, or open one. A number always gives the same garden |
+| `chill f1` | start over with one more square of frost, on a bare square beside the wall. It's refused if the almanac would have no sure way to win, as for about a third of those squares |
 | `almanac` | be told a way to win |
 | `look`, `help`, `quit` | see the garden, read the rules, or leave |
 
@@ -50,7 +51,7 @@ This wins the first garden:
     printf '%s\n' e 'e 1' 's 2' w 'n 1' sleep | tmp/main
 
 ## What's proved
-These hold for the state of the game, whatever is played, in the six gardens and in the wild ones.
+These hold for the state of the game, whatever is played, in the six gardens and in the wild ones, chilled or not.
 
 **The lamb**
 - The wool on the lamb and on the ground always adds up to 24, and at least one stitch is on the lamb.
@@ -65,21 +66,28 @@ These hold for the state of the game, whatever is played, in the six gardens and
 **A turn**
 - A move that's allowed is exactly one move of the lamb's, and then the spread that Frost chooses by looking three turns ahead.
 - `sleep` lasts until dawn, and leaves the wool as it lies. Frost gains at most a square a turn.
-- `look`, `help`, `almanac`, `gardens`, `wild` alone and any line that's refused change nothing. `again`, `next`, `garden 3` and `wild 37` start the right garden at midnight, if there is one.
+- `look`, `help`, `almanac`, `gardens`, `wild` alone and any line that's refused change nothing. `again`, `next`, `garden 3` and `wild 37` start the right garden at midnight, if there is one. `again` keeps the chill, and the others open their garden unchilled.
 
 **Shelter and winning**
 - Every loop is found, and Frost's distance from each square is exact. A sheltered square stays free of frost until the lamb knits up part of its loop.
 - A night is won exactly when it's dawn and more seedlings are alive than frozen.
 - If the prompt is "Enough are out of Frost's reach", `sleep` wins. Enough stay out of reach after any run or wait, whatever Frost does.
-- Each of the six gardens can be won, whatever Frost does. None of the almanac's moves is refused, and waiting after them wins. This proof relies on a check of the six gardens that the build runs, so a new garden needs an almanac that passes it.
+- Each of the six gardens can be won unchilled, whatever Frost does. None of the almanac's moves is refused, and waiting after them wins. This proof relies on a check of the six gardens that the build runs, so a new garden needs an almanac that passes it.
 
-**Wild gardens**
+**Wild gardens, unchilled**
 
 Two rules are checked each time that a wild garden is laid out, and a draft that fails either is thrown away. What's proved is that the checks are enough, and that no garden opens without them.
 - It can be won, whatever Frost does. None of its almanac's moves is refused, and waiting after them wins.
 - No two moves put enough seedlings out of Frost's reach, whatever Frost does.
 
 That some draft passes for every number is only tested, on all 999.
+
+**Chilled gardens**
+- `chill` starts the same garden over, and its midnight differs from the unchilled one by frost on that square alone, whatever was played or chilled before. One that's refused changes nothing.
+- It's refused if the square isn't beside the wall, or isn't bare at midnight in the unchilled garden.
+- A chilled garden can be won, whatever Frost does. None of its almanac's moves is refused, and waiting after them wins. That's checked at each `chill`, and what's proved is that the check is enough, and that no garden is chilled without it.
+
+Finding a way that passes the check, and so allowing the chill, is only tested.
 
 The proofs start once a line has been read as a command, and stop before anything is drawn. They're about calls that finish, and don't rule out every crash.
 
@@ -90,10 +98,11 @@ The proofs start once a line has been read as a command, and stop before anythin
 - The almanac prints the way that was proved, and typing it wins.
 - `sleep` plays just as waiting each turn would.
 - Frost's score for a position counts the seedlings that it has frozen, and those that it could reach by dawn. Sleeping through the night loses each of the six gardens.
-- All 999 wild gardens open within two seconds, fit in 80 columns at midnight, and are the same on every run. Each has its grade's seedlings and frost, and keeps the other rules for midnight in NOTES.md. No two share a layout, even mirrored, and no more than ten share an almanac.
-- No wild garden is won by `sleep`, or by one move and `sleep`. slow/gifts.sh plays every such night in all 999, which takes a few minutes, so `stet test` only tries 18. **Run it after any change to Frost or to how wild gardens are laid out.**
+- Unchilled, all 999 wild gardens open within two seconds, fit in 80 columns at midnight, and are the same on every run. Each has its grade's seedlings and frost, and keeps the other rules for midnight in NOTES.md. No two share a layout, even mirrored, and no more than ten share an almanac.
+- No unchilled wild garden is won by `sleep`, or by one move and `sleep`. slow/gifts.sh plays every such night in all 999, which takes a few minutes, so `stet test` only tries 18. **Run it after any change to Frost or to how wild gardens are laid out.**
+- A bare square beside the wall is refused only if no series of moves keeps clear of frost that spreads every way at once, and keeps most of the seedlings from it until dawn. A model that tries every move checks that for each square of 12 gardens. slow/chills.sh counts the answers in all 1,005. NOTES.md tells of a few refused chills that could still be won.
 
 That text fits inside the packet's frame is checked each time that it's drawn, and the game stops if it doesn't. The tests draw every garden at midnight, so they'd catch a new name that's too long.
 
 ## The code
-src/night.stet has the rules, and is the place to start. src/frost.stet and src/raid.stet are Frost's mind, src/gardens.stet has the six layouts, and src/game.stet turns typed lines into printed ones. src/wild.stet lays out a wild garden by checking the drafts of src/draft.stet, and src/gift.stet tells it which are too easy. src/promise.stet proves that it's safe to sleep, and src/blizzard.stet that every garden can be won.
+src/night.stet has the rules, and is the place to start. src/frost.stet and src/raid.stet are Frost's mind, src/gardens.stet has the six layouts, and src/game.stet turns typed lines into printed ones. src/wild.stet lays out a wild garden by checking the drafts of src/draft.stet, and src/gift.stet tells it which are too easy. src/chill.stet chills a garden, and src/scout.stet finds it a new almanac if it needs one. src/promise.stet proves that it's safe to sleep, and src/blizzard.stet that every garden can be won.
