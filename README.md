@@ -61,7 +61,7 @@ These hold for the state of the game, whatever is played, in the six gardens and
 
 **Frost**
 - Each move of Frost's takes exactly one square that touches frost, and never a stone, wool or the lamb. It passes only if it has no such square.
-- Its search chooses as well as if it had tried every lawful move of both sides, at any depth. It picks the spread with the highest sum of two scores: one for a lamb that keeps still, and one for a lamb that plays its best. That isn't always the spread that does most against the lamb's best play.
+- Frost picks the spread that scores best, just as if it had tried every move of both sides as far as it looks ahead. It adds two scores: one for a lamb that keeps still, and one for a lamb that plays its best. The scoring itself is only tested, and a feint can still beat Frost.
 
 **A turn**
 - A move that's allowed is exactly one move of the lamb's, and then the spread that Frost chooses by looking three turns ahead.
@@ -71,14 +71,14 @@ These hold for the state of the game, whatever is played, in the six gardens and
 **Shelter and winning**
 - Every loop is found, and Frost's distance from each square is exact. A sheltered square stays free of frost until the lamb knits up part of its loop.
 - A night is won exactly when it's dawn and more seedlings are alive than frozen.
-- If the prompt is "Enough are out of Frost's reach", `sleep` wins. Enough stay out of reach after any run or wait, whatever Frost does.
+- If the prompt is "Enough are out of Frost's reach", `sleep` wins. Whatever Frost does, enough stay out of reach until the lamb knits. Heading back along the wool counts as knitting.
 - Each of the six gardens can be won unchilled, whatever Frost does. None of the almanac's moves is refused, and waiting after them wins. This proof relies on a check of the six gardens that the build runs, so a new garden needs an almanac that passes it.
 
 **Wild gardens, unchilled**
 
 Two rules are checked each time that a wild garden is laid out, and a draft that fails either is thrown away. What's proved is that the checks are enough, and that no garden opens without them.
 - It can be won, whatever Frost does. None of its almanac's moves is refused, and waiting after them wins.
-- No two moves put enough seedlings out of Frost's reach, whatever Frost does.
+- The lamb's first two moves never put enough seedlings out of Frost's reach to be sure of winning, whatever Frost does.
 
 That some draft passes for every number is only tested, on all 999.
 
@@ -87,9 +87,11 @@ That some draft passes for every number is only tested, on all 999.
 - It's refused if the square isn't beside the wall, or isn't bare at midnight in the unchilled garden.
 - A chilled garden can be won, whatever Frost does. None of its almanac's moves is refused, and waiting after them wins. That's checked at each `chill`, and what's proved is that the check is enough, and that no garden is chilled without it.
 
-Finding a way that passes the check, and so allowing the chill, is only tested.
+A chill is also refused if the game finds no way to win that passes the check. Finding one is only tested. The check is strict, so a refusal doesn't prove that the garden couldn't be won: NOTES.md tells of at least 180 refused chills that could.
 
-The proofs start once a line has been read as a command, and stop before anything is drawn. They're about calls that finish, and don't rule out every crash.
+**Where the proofs stop**
+
+They start once a line has been read as a command, and stop before anything is drawn. They don't rule out every crash or hang.
 
 ## What's only tested
 - Each word is read as the right command, each plan is laid out as it's written, and each line gets one answer.
@@ -100,7 +102,7 @@ The proofs start once a line has been read as a command, and stop before anythin
 - Frost's score for a position counts the seedlings that it has frozen, and those that it could reach by dawn. Sleeping through the night loses each of the six gardens.
 - Unchilled, all 999 wild gardens open within two seconds, fit in 80 columns at midnight, and are the same on every run. Each has its grade's seedlings and frost, and keeps the other rules for midnight in NOTES.md. No two share a layout, even mirrored, and no more than ten share an almanac.
 - No unchilled wild garden is won by `sleep`, or by one move and `sleep`. slow/gifts.sh plays every such night in all 999, which takes a few minutes, so `stet test` only tries 18. **Run it after any change to Frost or to how wild gardens are laid out.**
-- A bare square beside the wall is refused only if no series of moves keeps clear of frost that spreads every way at once, and keeps most of the seedlings from it until dawn. A model that tries every move checks that for each square of 12 gardens. slow/chills.sh counts the answers in all 1,005. NOTES.md tells of a few refused chills that could still be won.
+- A bare square beside the wall is refused only if no series of moves keeps clear of frost that spreads every way at once, and keeps most of the seedlings from it until dawn. A model that tries every move checks that for each square of 12 gardens. slow/chills.sh counts the answers in all 1,005.
 
 That text fits inside the packet's frame is checked each time that it's drawn, and the game stops if it doesn't. The tests draw every garden at midnight, so they'd catch a new name that's too long.
 
