@@ -31,6 +31,7 @@
 ### For the owner to decide
 1. **A chill can make a garden so easy that doing nothing wins.** The ticket and NOTES.md let chilled gardens off the rule that none is a gift, so no written rule is broken.
    - `wild 751`, `chill d7`, `sleep` prints `YOU WIN`, with 4 of 7 for no stitches. Unchilled, `sleep` loses with 2 of 7, and the same twelve spreads are still open to Frost after the chill.
+   - `sleep` was tried from midnight in all 16,545 chilled gardens, and wins just two others: `wild 431`, `chill k7`, and `wild 444`, `chill k1`.
    - With one random chill in each of the 999, two more were won by one move: `wild 833`, `chill a7`, `n 1`, `sleep`, and `wild 919`, `chill i7`, `e 1`, `sleep`.
 2. **After most chills, the same moves still win.** The ticket wants a chill because "the same moves win it every time". Its own case 1 is won by the old moves too, so this may be accepted.
    - In gardens 3 to 6, the unchilled almanac wins after every one of the 26 chills that are allowed. So a player who knows it can't get a fresh puzzle from any square there.
