@@ -248,6 +248,17 @@ test "a feint wins The Long Border, and the wild gardens come next" {
   expect game.say("next") == other.say("wild 2")
 }
 
+test "running in a straight line loses The Long Border" {
+  set_time_limit(120s)
+  var game = Game.new(:tended(:nursery_row))
+  _ = game.say("garden 6")
+  for line in each("e 3,e 1,e 2", "e 3,e 2,e 1", "e 3,e 3").split(',') {
+    expect game.say(line).contains("\nYou run ")
+  }
+
+  expect game.say("sleep").contains("FROST WINS")
+}
+
 test "a seedling that's alive at dawn is saved, though nothing loops it" {
   var game = Game.new(:tended(:two_gates))
   for word in "z z w3 z z z z k3".words() { _ = game.say(word) }
