@@ -2,6 +2,7 @@
 import random
 import ./board
 import ./forecast
+import ./frost
 import ./gardens { Garden, Tended }
 import ./layout
 import ./night as rules { Move, Night }
@@ -49,6 +50,12 @@ pub fn night_after(start: Night, moves: [Move]) -> Night {
   }
 
   night
+}
+
+// Frost answers as it does in the game.
+pub fn after_turn(night: Night, move: Move) -> Night {
+  moved = night.after_move(move)
+  moved.after_spread(frost.decide(moved).choice)
 }
 
 fn mixed_garden() -> Night {

@@ -1,8 +1,8 @@
 import ./board
 import ./chill { Chill }
 import ./commands
-import ./fixtures { sample_gardens }
-import ./frost
+import ./fixtures { after_turn, sample_gardens }
+import ./night { Move }
 
 // Plays the orders against the real Frost, and then waits for dawn.
 fn play(garden: Garden, orders: Str) -> Night {
@@ -11,8 +11,7 @@ fn play(garden: Garden, orders: Str) -> Night {
   while not night.is_dawn() {
     word = words.get(12 - night.turns_left) else "wait"
     some(:order(order)) = commands.parse(word) else panic("not an order")
-    moved = night.after_move(order.to_move(night))
-    night = moved.after_spread(frost.decide(moved).choice)
+    night = after_turn(night, order.to_move(night))
   }
 
   night
@@ -27,6 +26,30 @@ test "the almanac's way beats Frost in every garden" {
 test "no garden is won by sleeping through the night" {
   set_time_limit(120s)
   expect not play(each(sample_gardens), "").is_won()
+}
+
+// Lists each series of this many moves after which sleeping beats the real Frost. Many of them lead
+// to the same night, so `tried` keeps each from being played, or listed, twice.
+fn wins_in(moves: Int, night: Night, edit tried: List<Night>) -> List<List<Move>> {
+  if night.survivors() < night.survivors_needed() or tried.has(night) { return [] }
+  if night.is_won() { return [[]] }
+  tried.push(night)
+  if moves == 0 { return wins_in(0, after_turn(night, :wait), edit tried) }
+
+  var wins = List<List<Move>>()
+  for move in night.lamb_moves() {
+    for rest in wins_in(moves - 1, after_turn(night, move), edit tried) { wins.push([move] + rest) }
+  }
+
+  wins
+}
+
+// Waiting is a move, so this covers fewer than three too.
+test "no three moves and then sleep win The Long Border" {
+  set_time_limit(300s)
+  midnight = Tended.long_border.at_midnight()
+  var tried = List<Night>()
+  expect wins_in(2, after_turn(midnight, each(midnight.lamb_moves())), edit tried) == []
 }
 
 // This model uses none of the game's rules. Its frost spreads in every direction at once, each

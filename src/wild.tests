@@ -1,9 +1,7 @@
 import crc
-import ./frost
 import ./forecast
-import ./night { Move }
 import ./board { square_count }
-import ./fixtures { expect_fair_midnight, layout_in }
+import ./fixtures { after_turn, expect_fair_midnight, layout_in }
 
 fn passes(plan: Str, almanac: Str) -> Bool {
   check(Draft { layout: layout_in(plan), almanac }) is not none
@@ -76,11 +74,6 @@ test "every number gives the garden that it always has" {
   }
 
   expect checksum == 499_323_596
-}
-
-fn after_turn(night: Night, move: Move) -> Night {
-  moved = night.after_move(move)
-  moved.after_spread(frost.decide(moved).choice)
 }
 
 fn is_won_in_one_move(garden: WildGarden) -> Bool {
