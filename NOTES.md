@@ -5,7 +5,7 @@
 2. **Is the usual test of a sure way too strict for chills?** As for every other garden, a way counts as sure only if most seedlings are where no Frost could get by dawn. At least 180 of the 8,792 chills that are refused that way could still be won, all of those in wild gardens, because Frost has time for any one seedling but not for enough of them together. `chill c1` in wild garden 30 is one, by `w3`, `n3`, `n1`. Allowing those needs a finer check, with a proof of its own.
 
 ## What must always hold
-These hold in the six gardens and in the 999 wild ones, chilled or not, except that 10 to 14 describe wild gardens unchilled.
+These hold in the six gardens and in the 999 wild ones, chilled or not, except that 10 to 14 describe wild gardens unchilled, and 18 The Long Border.
 
 1. The wool on me and the wool on the ground always add up to the same length.
 2. My wool is one unbroken strand, from the peg to me.
@@ -24,6 +24,7 @@ These hold in the six gardens and in the 999 wild ones, chilled or not, except t
 15. At midnight, a chilled garden differs from the unchilled one by that one square of frost alone.
 16. A `chill` that's refused costs me nothing.
 17. A garden that I open by number or by `next` is unchilled and always the same, whatever I chilled before.
+18. The Long Border, unchilled, is never won by three moves or fewer and then `sleep`. `wait` and `knit` count as moves. At least four of its squares can be chilled.
 
 ## Other rules that a player would notice
 - The lamb moves first. Its dash is set by its size at the start of the turn, and limits knitting too.
@@ -32,7 +33,7 @@ These hold in the six gardens and in the 999 wild ones, chilled or not, except t
 - One move either lays wool or takes it up. Heading back along the strand stops at its corner.
 - Exactly half of the seedlings isn't most.
 - A seedling that's alive at dawn is saved, looped or not. So a lamb may knit itself back up once Frost has too little night left.
-- A feint may beat Frost. The Long Border is won by `e 3`, `e 1`, `e 2` and `sleep`, with nothing looped.
+- A feint may beat Frost, with nothing looped.
 - Frost goes on from a seedling that it has frozen, and nothing thaws.
 - Frost has no randomness, so the same moves get the same answers.
 - A night goes on until dawn even when it can no longer be won.

@@ -100,6 +100,7 @@ They start once a line has been read as a command, and stop before anything is d
 - The almanac prints the way that was proved, and typing it wins.
 - `sleep` plays just as waiting each turn would.
 - Frost's score for a position counts the seedlings that it has frozen, and those that it could reach by dawn. Sleeping through the night loses each of the six gardens.
+- The Long Border, unchilled, isn't won by three moves or fewer and then `sleep`. A test plays every such night against Frost.
 - Unchilled, all 999 wild gardens open within two seconds, fit in 80 columns at midnight, and are the same on every run. Each has its grade's seedlings and frost, and keeps the other rules for midnight in NOTES.md. No two share a layout, even mirrored, and no more than ten share an almanac.
 - No unchilled wild garden is won by `sleep`, or by one move and `sleep`. slow/gifts.sh plays every such night in all 999, which takes a few minutes, so `stet test` only tries 18. **Run it after any change to Frost or to how wild gardens are laid out.**
 - A bare square beside the wall is refused only if no series of moves keeps clear of frost that spreads every way at once, and keeps most of the seedlings from it until dawn. A model that tries every move checks that for each square of 12 gardens. slow/chills.sh counts the answers in all 1,005.

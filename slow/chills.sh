@@ -22,4 +22,4 @@ counts=$(
 )
 
 echo "$counts"
-[ "$counts" = "16545 chilled, 8792 with no sure way, 6823 not bare" ]
+[ "$counts" = "16544 chilled, 8792 with no sure way, 6824 not bare" ]

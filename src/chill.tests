@@ -21,6 +21,10 @@ test "a chill that leaves no sure way to win is refused" {
   expect Chill(:tended(:nursery_row), square("f7")) fails :no_sure_way
 }
 
+test "five of The Long Border's squares can be chilled" {
+  expect Chill(:tended(:long_border), square(each("b1", "g1", "h1", "i1", "j1"))) succeeds
+}
+
 // This model shares nothing with the scout or the blizzard. It tries every move, knitting and
 // waiting too, against frost that spreads every way at once. Its sets have a bit for each square.
 type Model { soil: i128, seedlings: i128, tried: Set<(List<Square>, i128, Int)> = Set() }

@@ -236,13 +236,26 @@ test "wild garden 999 is the last" {
   expect game.say("look") == before and before.contains("YOU WIN")
 }
 
-test "a feint wins The Long Border, and the wild gardens come next" {
+test "The Long Border has its name, its lamb and its seven seedlings" {
+  var game = Game.new(:tended(:nursery_row))
+  page = game.say("garden 6")
+  for text in ["THE LONG BORDER", "A heavy feeder. Takes it all.", "save 4 of 7"] {
+    expect page.contains(text)
+  }
+
+  squares = printed_squares(page)
+  expect "e3 j4 i5 a6 e6 f6 g6 h6".words().map(name => squares[fixtures.square(name)]).join("")
+    == " @  T  C  D  P  B  M  S "
+}
+
+test "the almanac wins The Long Border, and the wild gardens come next" {
   set_time_limit(120s)
-  var game = Game.new(:tended(:nursery_row)), other = Game.new(:tended(:nursery_row))
-  dawn = ["garden 6", "e 3", "e 1", "e 2", "sleep"].map(line => game.say(line))[4]
+  var game = Game.new(:tended(:long_border)), other = Game.new(:tended(:nursery_row))
+  for word in game.say("almanac").lines()[1].split(',') { _ = game.say(word) }
+  dawn = game.say("sleep")
   expect dawn.contains("YOU WIN")
-    and dawn.contains("╌ 4 of 7")
-    and dawn.contains("╌ 6 of 24 stitches")
+    and dawn.contains("╌ 6 of 7")
+    and dawn.contains("╌ 23 of 24 stitches")
   expect dawn.ends_with("Type next for another garden, again, or quit.")
   expect game.say("next") == other.say("wild 1")
   expect game.say("next") == other.say("wild 2")

@@ -67,7 +67,7 @@ fn Tended.plan(self) -> Str {
       """
     :long_border => """
       *....*....*
-      ...........
+      *..........
       ....@......
       .........T.
       .#......C#.
