@@ -420,6 +420,34 @@ test "a chill that's refused leaves the night, and the chill before it" {
   expect game.say(line) == reason and game == before
 }
 
+const sleep_would_win = "You could sleep all night and win with frost there. Try another square."
+
+test "a chill that sleeping would win is refused" {
+  set_time_limit(120s)
+  (number, name) = each((751, "d7"), (431, "k7"), (444, "k1"))
+  var game = Game.new(:tended(:nursery_row))
+  midnight = game.say("wild {number}")
+  expect game.say("chill {name}") == sleep_would_win
+  expect game.say("look") == midnight and midnight.contains("12 turns left")
+}
+
+test "that refusal leaves the night, and the chill before it" {
+  set_time_limit(120s)
+  var game = Game.new(:tended(:nursery_row))
+  pages = game.say_all(["wild 751", "chill c7", "wait", "chill d7", "look", "again", "sleep"])
+  expect pages[3] == sleep_would_win
+  expect pages[4].contains("Chilled at c7.") and pages[4].contains("11 turns left")
+  expect pages[6].contains("FROST WINS") and pages[6].contains(" Wild Garden 751, chilled at c7 │")
+}
+
+test "a chill that one move and then sleep would win is allowed" {
+  set_time_limit(120s)
+  var game = Game.new(:tended(:nursery_row))
+  pages = game.say_all(["wild 833", "chill a7", "n 1", "sleep"])
+  expect pages[1].contains("Chilled at a7.")
+  for text in ["YOU WIN", "╌ 4 of 7", "╌ 1 of 24 stitches"] { expect pages[3].contains(text) }
+}
+
 test "the rules tell of chill" { expect help.rules.contains(" chill f1 ") }
 
 test "where a chill spoils the old way, typing the almanac's new one wins" {
