@@ -7,6 +7,7 @@ import ./gardens { Garden }
 import ./layout { Layout }
 import ./night { Night }
 import ./scout
+import ./slumber { is_won_asleep }
 
 // `almanac` is a way to win, as the player would type it, after which the lamb can sleep.
 pub type Chill {
@@ -42,6 +43,9 @@ pub fn Chill.new(garden: Garden, square: Square) -> Chill {
     result.square == square
       and differs_by_frost_at(garden.at_midnight(), Night.new(result.layout), square)
   }
+
+  // No chill lets the player win by doing nothing.
+  claim if succeeds { not is_won_asleep(Night.new(result.layout)) }
 
   claim (fails Refusal.not_beside_wall) == not board.is_beside_wall(square)
   claim (fails Refusal.not_bare)

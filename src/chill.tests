@@ -1,5 +1,5 @@
 import ./board { square_count }
-import ./fixtures { plan_of, sample_gardens, square }
+import ./fixtures { after_turn, plan_of, sample_gardens, square }
 
 fn outcome(garden: Garden, at: Square) -> Text {
   chill = Chill(garden, at) catch reason { return reason.name }
@@ -77,12 +77,17 @@ fn expected_outcome(unchilled: Str, at: Square) -> Text {
   }
 
   calm = Night.new(layout.parse(plan.replace("*", ".")))
-  if model.can_win(calm, squares_marked(plan, "*")) { plan } else { "no_sure_way" }
+  if not model.can_win(calm, squares_marked(plan, "*")) { return "no_sure_way" }
+
+  var night = Night.new(layout.parse(plan))
+  while not night.is_dawn() { night = after_turn(night, :wait) }
+  if night.is_won() { "won_asleep" } else { plan }
 }
 
+// Sleeping would win three chills in wild garden 444, and two of those have no sure way either.
 test "each square is refused for the right reason, or gets frost and nothing else changes" {
-  set_time_limit(120s)
-  garden = each(sample_gardens)
+  set_time_limit(300s)
+  garden = each(sample_gardens + [Garden.wild(444)])
   unchilled = plan_at_midnight(garden)
   for at in 0..square_count {
     expect outcome(garden, at) == expected_outcome(unchilled, at)

@@ -12,6 +12,7 @@ import ./night { Move, Night, is_allowed, is_lawful }
 import ./packet
 import ./paper
 import ./promise
+import ./slumber { is_won_asleep }
 import ./sowing
 
 const screen_width = 80
@@ -147,6 +148,7 @@ pub fn Game.respond(edit self, line: Str) -> Reply {
       and @garden == before.garden
       and @chill == before.chill
       and has_lain_still(before.night, @night)
+      and @night.is_won() == is_won_asleep(before.night)
   }
 
   // A lamb that's been told that it can sleep, and does, wins.
@@ -175,6 +177,7 @@ pub fn Game.respond(edit self, line: Str) -> Reply {
         and @chill == chill
         and has_started(self, result)
         and differs_by_frost_at(before.garden.at_midnight(), @night, square)
+        and not is_won_asleep(@night)
     } else {
       result is :refused(_)
     }
@@ -233,10 +236,12 @@ fn Game.sleep(edit self) -> Reply {
   claim result is :lines(_) and @night.is_dawn() and @garden == old @garden and @chill == old @chill
   claim has_lain_still(old @night, @night)
   claim if forecast.is_safe_to_sleep(old @night) { @night.is_won() }
+  claim @night.is_won() == is_won_asleep(old @night)
 
   var news: List<Text> = ["You tuck in what's left of you, and sleep."]
   while not @night.is_dawn() {
     invariant if forecast.is_safe_to_sleep(old @night) { forecast.is_safe_to_sleep(@night) }
+    invariant is_won_asleep(@night) == is_won_asleep(old @night)
 
     proof promise.outlasts_a_move(@night, :wait)
     still = @night.after_move(:wait) catch _ { panic("the lamb can always wait") }
