@@ -25,6 +25,7 @@ These hold in the six gardens and in the 999 wild ones, chilled or not, except t
 16. A `chill` that's refused costs me nothing.
 17. A garden that I open by number or by `next` is unchilled and always the same, whatever I chilled before.
 18. The Long Border, unchilled, is never won by three moves or fewer and then `sleep`. `wait` and `knit` count as moves. At least four of its squares can be chilled.
+19. No garden is won by sleeping from midnight.
 
 ## Other rules that a player would notice
 - The lamb moves first. Its dash is set by its size at the start of the turn, and limits knitting too.
@@ -51,6 +52,7 @@ These hold in the six gardens and in the 999 wild ones, chilled or not, except t
 - `chill` alone, or with anything but a square beside the wall, is refused with "Name a square beside the wall, as in chill f1." `chillf1` isn't a command.
 - A square beside the wall that has a stone, a seedling, frost or the lamb at midnight in the unchilled garden is refused with "That square isn't bare at midnight."
 - A chill for which there's no sure way to win is refused with "The almanac knows no sure way to win with frost there. Try another square."
+- A chill that passes all of those, but that `sleep` from midnight would win, is refused with "You could sleep all night and win with frost there. Try another square."
 - A chilled garden keeps its almanac if that's still sure to win, and otherwise gets a new one.
 - The almanac's way is sure to win, but needn't be the shortest, or save every seedling.
 - Commands may be in either case. `north`, `up`, `k`, `back`, `z`, `rules`, `?`, `q` and the like work too.

@@ -42,7 +42,7 @@ It needs 80 columns and UTF-8, and prints the rules as it starts. Type one of th
 | `wait`, `sleep` | let one turn pass, or the rest of the night |
 | `again`, `next`, `gardens`, `garden 3` | start over, or go to another garden |
 | `wild`, `wild 37` | see the grades of wild garden, or open one. A number always gives the same garden |
-| `chill f1` | start over with one more square of frost, on a bare square beside the wall. It's refused if the almanac would have no sure way to win, as for about a third of those squares |
+| `chill f1` | start over with one more square of frost, on a bare square beside the wall. It's refused if the almanac would have no sure way to win, as for about a third of those squares, or if `sleep` alone would win. One move and `sleep` may still win a chilled garden |
 | `almanac` | be told a way to win |
 | `look`, `help`, `quit` | see the garden, read the rules, or leave |
 
@@ -86,6 +86,7 @@ That some draft passes for every number is only tested, on all 999.
 - `chill` starts the same garden over, and its midnight differs from the unchilled one by frost on that square alone, whatever was played or chilled before. One that's refused changes nothing.
 - It's refused if the square isn't beside the wall, or isn't bare at midnight in the unchilled garden.
 - A chilled garden can be won, whatever Frost does. None of its almanac's moves is refused, and waiting after them wins. That's checked at each `chill`, and what's proved is that the check is enough, and that no garden is chilled without it.
+- `sleep` from midnight loses a chilled garden. That's checked at each `chill` too, by playing the night against Frost. What's proved is that the check ends just as `sleep` would, that no garden is chilled without it, and that a chill is only refused for this reason if `sleep` would win.
 
 A chill is also refused if the game finds no way to win that passes the check. Finding one is only tested. The check is strict, so a refusal doesn't prove that the garden couldn't be won: NOTES.md tells of at least 180 refused chills that could.
 
@@ -103,9 +104,9 @@ They start once a line has been read as a command, and stop before anything is d
 - The Long Border, unchilled, isn't won by three moves or fewer and then `sleep`. A test plays every such night against Frost.
 - Unchilled, all 999 wild gardens open within two seconds, fit in 80 columns at midnight, and are the same on every run. Each has its grade's seedlings and frost, and keeps the other rules for midnight in NOTES.md. No two share a layout, even mirrored, and no more than ten share an almanac.
 - No unchilled wild garden is won by `sleep`, or by one move and `sleep`. slow/gifts.sh plays every such night in all 999, which takes a few minutes, so `stet test` only tries 18. **Run it after any change to Frost or to how wild gardens are laid out.**
-- A bare square beside the wall is refused only if no series of moves keeps clear of frost that spreads every way at once, and keeps most of the seedlings from it until dawn. A model that tries every move checks that for each square of 12 gardens. slow/chills.sh counts the answers in all 1,005.
+- A chill is refused for having no sure way just when the square is bare and beside the wall, and no series of moves keeps clear of frost that spreads every way at once, and keeps most of the seedlings from it until dawn. That reason comes before the one about sleeping. A model that tries every move checks that for each square of 13 gardens. slow/chills.sh counts the answers in all 1,005.
 
 That text fits inside the packet's frame is checked each time that it's drawn, and the game stops if it doesn't. The tests draw every garden at midnight, so they'd catch a new name that's too long.
 
 ## The code
-src/night.stet has the rules, and is the place to start. src/frost.stet and src/raid.stet are Frost's mind, src/gardens.stet has the six layouts, and src/game.stet turns typed lines into printed ones. src/wild.stet lays out a wild garden by checking the drafts of src/draft.stet, and src/gift.stet tells it which are too easy. src/chill.stet chills a garden, and src/scout.stet finds it a new almanac if it needs one. src/promise.stet proves that it's safe to sleep, and src/blizzard.stet that every garden can be won.
+src/night.stet has the rules, and is the place to start. src/frost.stet and src/raid.stet are Frost's mind, src/gardens.stet has the six layouts, and src/game.stet turns typed lines into printed ones. src/wild.stet lays out a wild garden by checking the drafts of src/draft.stet, and src/gift.stet tells it which are too easy. src/chill.stet chills a garden, src/scout.stet finds it a new almanac if it needs one, and src/slumber.stet tells whether sleeping would win it. src/promise.stet proves that it's safe to sleep, and src/blizzard.stet that every garden can be won.

@@ -1,5 +1,5 @@
 // Chills a garden with one more square of frost. Every garden can be won, so a chill needs an
-// almanac too, and is refused if there's none to be had.
+// almanac too, and is refused if there's none to be had. It's also refused if sleeping would win.
 import ./blizzard
 import ./board { Square, square_count }
 import ./commands
@@ -21,6 +21,7 @@ pub table Refusal | message: Str {
   not_beside_wall | "Name a square beside the wall, as in chill f1."
   not_bare        | "That square isn't bare at midnight."
   no_sure_way     | "The almanac knows no sure way to win with frost there. Try another square."
+  won_asleep      | "You could sleep all night and win with frost there. Try another square."
 }
 
 // The two nights differ by frost on this square, and by nothing else.
@@ -47,6 +48,13 @@ pub fn Chill.new(garden: Garden, square: Square) -> Chill {
   // No chill lets the player win by doing nothing.
   claim if succeeds { not is_won_asleep(Night.new(result.layout)) }
 
+  // That's only given as the reason if it's true.
+  claim every chilled: Night {
+    if fails Refusal.won_asleep and differs_by_frost_at(garden.at_midnight(), chilled, square) {
+      is_won_asleep(chilled)
+    }
+  }
+
   claim (fails Refusal.not_beside_wall) == not board.is_beside_wall(square)
   claim (fails Refusal.not_bare)
     == (board.is_beside_wall(square) and not is_bare(garden.at_midnight(), square))
@@ -63,8 +71,14 @@ pub fn Chill.new(garden: Garden, square: Square) -> Chill {
   frost[square] = true
   layout = Layout { ground: unchilled.ground, frost, peg: unchilled.lamb() }
 
-  // The garden's own almanac comes first, since it may knit or wait, and the scout never does.
-  if check(square, layout, garden.almanac()) is some(chill) { return chill }
+  chill = with_sure_way(square, layout, garden.almanac())
+  if slumber.would_win(Night.new(layout)) { fail Refusal.won_asleep }
+  chill
+}
+
+// The garden's own almanac comes first, since it may knit or wait, and the scout never does.
+fn with_sure_way(square: Square, layout: Layout, own_almanac: Str) -> Chill {
+  if check(square, layout, own_almanac) is some(chill) { return chill }
   way = scout.find_way(Night.new(layout)) else fail Refusal.no_sure_way
   check(square, layout, way) else panic("the scout's way outlasts the blizzard")
 }

@@ -440,6 +440,13 @@ test "that refusal leaves the night, and the chill before it" {
   expect pages[6].contains("FROST WINS") and pages[6].contains(" Wild Garden 751, chilled at c7 │")
 }
 
+test "a chill with no sure way is refused for that, even if sleeping would win" {
+  (garden, name) = each((Garden.tended(:nursery_row), "e7"), (:wild(30), "c1"), (:wild(444), "e1"))
+  var game = Game.new(garden)
+  expect game.say("chill {name}")
+    == "The almanac knows no sure way to win with frost there. Try another square."
+}
+
 test "a chill that one move and then sleep would win is allowed" {
   set_time_limit(120s)
   var game = Game.new(:tended(:nursery_row))

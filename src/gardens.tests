@@ -103,6 +103,7 @@ test "it does in every wild garden too" {
 }
 
 test "it does in a chilled garden too" {
+  set_time_limit(120s)
   garden = each(sample_gardens)
   for square in 0..board.square_count {
     chilled = Chill(garden, square) catch _ { continue }

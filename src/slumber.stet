@@ -14,3 +14,19 @@ pub spec fn is_won_asleep(night: Night) -> Bool {
       is_won_asleep(still.after_spread(decision.choice))
     }
 }
+
+// This costs as much as the `sleep` command does.
+pub fn would_win(start: Night) -> Bool {
+  proved require start.to_move is :lamb
+  claim result == is_won_asleep(start)
+
+  var night = start
+  while not night.is_dawn() {
+    invariant night.to_move is :lamb and is_won_asleep(night) == is_won_asleep(start)
+
+    still = night.after_move(:wait) catch _ { panic("the lamb can always wait") }
+    night = still.after_spread(frost.decide(still).choice)
+  }
+
+  night.is_won()
+}
