@@ -81,9 +81,7 @@ fn search(night: Night, depth: Int, floor: Int, ceiling: Int, edit futures: Int)
   var nights = successors(night)
 
   // Trying the likely moves first prunes more, but doesn't pay on the last level.
-  if depth > 1 {
-    nights.sort_by_int(next => if is_frosts_move { -score(next) } else { score(next) })
-  }
+  if depth > 1 { nights = likeliest_first(nights, is_frosts_move) }
 
   var low = floor, high = ceiling
   for done, next in nights {
@@ -104,6 +102,16 @@ fn search(night: Night, depth: Int, floor: Int, ceiling: Int, edit futures: Int)
   }
 
   if is_frosts_move { low } else { high }
+}
+
+// A sort may ask for a key at every comparison, so each night is scored just once, before it.
+fn likeliest_first(nights: [Night], is_frosts_move: Bool) -> List<Night> {
+  claim every night: Night { result.has(night) == nights.has(night) }
+
+  keys = nights.map(night => if is_frosts_move { -score(night) } else { score(night) })
+  var order = List.filled_by(nights.size, at => at)
+  order.sort_by_int(at => keys[at])
+  order.map(at => nights[at])
 }
 
 // Lists the night after each move that the player to move has.

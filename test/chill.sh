@@ -10,6 +10,9 @@ echo "wild 25,chill f1,$way,sleep" | tr , '\n' | "$PROGRAM" > out
 grep -q 'Wild Garden 25, chilled at f1' out
 grep -q 'YOU WIN' out
 
+# This one takes the longest to sleep through.
+printf 'wild 890\nchill c1\n' | timeout 2 "$PROGRAM" | grep -q 'Chilled at c1'
+
 # Ten megabytes don't name a square.
 { printf 'chill '; head -c 10000000 /dev/zero | tr '\0' f; echo 1; } | "$PROGRAM" > out
 grep -q 'Name a square beside the wall' out
