@@ -457,6 +457,11 @@ test "a chill that one move and then sleep would win is allowed" {
 
 test "the rules tell of chill" { expect help.rules.contains(" chill f1 ") }
 
+test "help lists next, and both reasons for refusing a bare square beside the wall" {
+  var game = Game.new(:tended(:nursery_row))
+  expect game.say("help").contains(each("  next  ", "no sure way to win", "sleeping would win"))
+}
+
 test "where a chill spoils the old way, typing the almanac's new one wins" {
   set_time_limit(120s)
   (garden, name) =
