@@ -98,6 +98,7 @@ They start once a line has been read as a command, and stop before anything is d
 - Each word is read as the right command, each plan is laid out as it's written, and each line gets one answer.
 - The packet, the portrait, the news and the sowing instructions show the true state of the game. Generated games check that from midnight, and from a lamb that's nearly spent.
 - Every reply fits in 80 columns. Each command is tried in the six gardens and in the wild ones at each end of each grade, at each stage of a night that's won and of one that's lost.
+- The rules page lists every command, and every reason for refusing a chill.
 - The almanac prints the way that was proved, and typing it wins.
 - `sleep` plays just as waiting each turn would.
 - Frost's score for a position counts the seedlings that it has frozen, and those that it could reach by dawn. Sleeping through the night loses each of the six gardens.

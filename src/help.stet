@@ -25,7 +25,9 @@ pub const rules = """
     wait      let a turn pass           sleep   wait until dawn
     again     start this night over     almanac give away how to win
     gardens   list the first six        wild    tell of 999 more
-    chill f1  start over with more frost, on a bare square beside the wall
+    next      go on to the next garden
+    chill f1  start over with more frost, on a bare square beside the wall.
+              Refused if there's no sure way to win, or if sleeping would win.
     look, help, quit
   """
 
