@@ -42,9 +42,11 @@ It needs 80 columns and UTF-8, and prints the rules as it starts. Type one of th
 | `wait`, `sleep` | let one turn pass, or the rest of the night |
 | `again`, `next`, `gardens`, `garden 3` | start over, or go to another garden |
 | `wild`, `wild 37` | see the grades of wild garden, or open one. A number always gives the same garden |
-| `chill f1` | start over with one more square of frost, on a bare square beside the wall. It's refused if the almanac would have no sure way to win, as for about a third of those squares, or if `sleep` alone would win. One move and `sleep` may still win a chilled garden |
+| `chill f1` | start over with one more square of frost, on a bare square beside the wall. It's refused if the almanac would have no sure way to win, as for about a third of those squares, or if `sleep` alone would win |
 | `almanac` | be told a way to win |
 | `look`, `help`, `quit` | see the garden, read the rules, or leave |
+
+A chill needn't make a garden new, or harder. The old moves often still win, as the unchilled almanac's do after `garden 3` and `chill b1`. And one move and `sleep` may still win a chilled garden, as `n 1` and `sleep` do after `wild 833` and `chill a7`.
 
 This wins the first garden:
 

@@ -462,6 +462,13 @@ test "help lists next, and both reasons for refusing a bare square beside the wa
   expect game.say("help").contains(each("  next  ", "no sure way to win", "sleeping would win"))
 }
 
+test "a chill that the old moves still win is allowed" {
+  set_time_limit(120s)
+  var game = Game.new(:tended(:nursery_row))
+  dawn = game.say_all(["garden 3", "chill b1", "s 3", "s 3", "w 4", "n 4", "e 3", "sleep"])[7]
+  expect dawn.contains("YOU WIN") and dawn.contains(" The Four Winds, chilled at b1 │")
+}
+
 test "where a chill spoils the old way, typing the almanac's new one wins" {
   set_time_limit(120s)
   (garden, name) =
