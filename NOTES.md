@@ -1,9 +1,5 @@
 # Notes
 
-## Open questions about the spec
-1. **Should a chill that leaves no sure way to win be allowed?** The ticket allows any bare square beside the wall, but rule 6 says that every garden can be won, and about a third of those squares would break it. `chill e7` in The Nursery Row is one. Rule 6 is kept, so they're refused, in words that the ticket doesn't give. Allowing them means letting chilled gardens off rule 6, and having `almanac` say that it knows no way.
-2. **Is the usual test of a sure way too strict for chills?** As for every other garden, a way counts as sure only if most seedlings are where no Frost could get by dawn. At least 180 of the 8,792 chills that are refused that way could still be won, all of those in wild gardens, because Frost has time for any one seedling but not for enough of them together. `chill c1` in wild garden 30 is one, by `w3`, `n3`, `n1`. Allowing those needs a finer check, with a proof of its own.
-
 ## What must always hold
 These hold in the six gardens and in the 999 wild ones, chilled or not, except that 10 to 14 describe wild gardens unchilled, and 18 The Long Border.
 
@@ -52,7 +48,9 @@ These hold in the six gardens and in the 999 wild ones, chilled or not, except t
 - `chill` alone, or with anything but a square beside the wall, is refused with "Name a square beside the wall, as in chill f1." `chillf1` isn't a command.
 - A square beside the wall that has a stone, a seedling, frost or the lamb at midnight in the unchilled garden is refused with "That square isn't bare at midnight."
 - A chill for which there's no sure way to win is refused with "The almanac knows no sure way to win with frost there. Try another square."
-- A chill that passes all of those, but that `sleep` from midnight would win, is refused with "You could sleep all night and win with frost there. Try another square."
+- A way is only sure if it keeps most of the seedlings where no Frost could get by dawn. So some chills that could be won are refused, such as `chill c1` in wild garden 30, where Frost has time for any one seedling but not for enough of them together.
+- A chill that has a sure way, but that `sleep` from midnight would win, is refused with "You could sleep all night and win with frost there. Try another square."
+- A `chill` is answered within two seconds.
 - A chilled garden keeps its almanac if that's still sure to win, and otherwise gets a new one.
 - The almanac's way is sure to win, but needn't be the shortest, or save every seedling.
 - Commands may be in either case. `north`, `up`, `k`, `back`, `z`, `rules`, `?`, `q` and the like work too.

@@ -90,7 +90,7 @@ That some draft passes for every number is only tested, on all 999.
 - A chilled garden can be won, whatever Frost does. None of its almanac's moves is refused, and waiting after them wins. That's checked at each `chill`, and what's proved is that the check is enough, and that no garden is chilled without it.
 - `sleep` from midnight loses a chilled garden. That's checked at each `chill` too, by playing the night against Frost. What's proved is that the check ends just as `sleep` would, that no garden is chilled without it, and that a chill is only refused for this reason if `sleep` would win.
 
-A chill is also refused if the game finds no way to win that passes the check. Finding one is only tested. The check is strict, so a refusal doesn't prove that the garden couldn't be won: NOTES.md tells of at least 180 refused chills that could.
+A chill is also refused if the game finds no way to win that passes the check. Finding one is only tested. The check is strict, so a refusal doesn't prove that the garden couldn't be won. `chill c1` in wild garden 30 is refused, though `w 3`, `n 3`, `n 1` and `sleep` would win it.
 
 **Where the proofs stop**
 
@@ -108,6 +108,7 @@ They start once a line has been read as a command, and stop before anything is d
 - Unchilled, all 999 wild gardens open within two seconds, fit in 80 columns at midnight, and are the same on every run. Each has its grade's seedlings and frost, and keeps the other rules for midnight in NOTES.md. No two share a layout, even mirrored, and no more than ten share an almanac.
 - No unchilled wild garden is won by `sleep`, or by one move and `sleep`. slow/gifts.sh plays every such night in all 999, which takes a few minutes, so `stet test` only tries 18. **Run it after any change to Frost or to how wild gardens are laid out.**
 - A chill is refused for having no sure way just when the square is bare and beside the wall, and no series of moves keeps clear of frost that spreads every way at once, and keeps most of the seedlings from it until dawn. That reason comes before the one about sleeping. A model that tries every move checks that for each square of 13 gardens. slow/chills.sh counts the answers in all 1,005.
+- A `chill` is answered within two seconds. test/chill.sh times the slowest ones.
 
 That text fits inside the packet's frame is checked each time that it's drawn, and the game stops if it doesn't. The tests draw every garden at midnight, so they'd catch a new name that's too long.
 
