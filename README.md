@@ -90,7 +90,7 @@ That some draft passes for every number is only tested, on all 999.
 - A chilled garden can be won, whatever Frost does. None of its almanac's moves is refused, and waiting after them wins. That's checked at each `chill`, and what's proved is that the check is enough, and that no garden is chilled without it.
 - `sleep` from midnight loses a chilled garden. That's checked at each `chill` too, by playing the night against Frost. What's proved is that the check ends just as `sleep` would, that no garden is chilled without it, and that a chill is only refused for this reason if `sleep` would win.
 
-A chill is also refused if the game finds no way to win that passes the check. Finding one is only tested. The check is strict, so a refusal doesn't prove that the garden couldn't be won. `chill c1` in wild garden 30 is refused, though `w 3`, `n 3`, `n 1` and `sleep` would win it.
+A chill is also refused if the game finds no way that passes the check for a sure win. Finding one is only tested. That check is strict, so a refusal doesn't prove that the garden couldn't be won. `chill c1` in wild garden 30 is refused, though `w 3`, `n 3`, `n 1` and `sleep` would win it.
 
 **Where the proofs stop**
 

@@ -48,7 +48,7 @@ pub fn Chill.new(garden: Garden, square: Square) -> Chill {
   // No chill lets the player win by doing nothing.
   claim if succeeds { not is_won_asleep(Night.new(result.layout)) }
 
-  // That's only given as the reason if it's true.
+  // Sleeping is only given as the reason if it would win.
   claim every chilled: Night {
     if fails Refusal.won_asleep and differs_by_frost_at(garden.at_midnight(), chilled, square) {
       is_won_asleep(chilled)
