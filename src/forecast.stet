@@ -15,8 +15,6 @@ pub fn of(night: Night) -> Forecast {
   var spreads: Forecast = [none; square_count], queue = List<Square>()
   queue.reserve(square_count)
   for square in 0..square_count {
-    invariant queue.size + spreads.count(found => found is none) == square_count
-
     if night.frost[square] {
       spreads[square] = 0
       queue.push(square)

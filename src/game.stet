@@ -243,6 +243,7 @@ fn Game.sleep(edit self) -> Reply {
     invariant if forecast.is_safe_to_sleep(old @night) { forecast.is_safe_to_sleep(@night) }
     invariant is_won_asleep(@night) == is_won_asleep(old @night)
 
+    // If it was safe to sleep, it still is after each half of the turn.
     proof promise.outlasts_a_move(@night, :wait)
     still = @night.after_move(:wait) catch _ { panic("the lamb can always wait") }
     news.push_unique(@let_frost_answer(still))

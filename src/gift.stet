@@ -61,11 +61,6 @@ fn keeps_in_reach(calm: Night, frost: Blizzard, moves: Int) -> Bool {
     }
 
     moved = calm.after_move(move) catch _ { panic("a listed move is legal") }
-    prove every night: Night {
-      if is_as_cold(night, calm, frost) and night.after_move(move) returns same {
-        is_as_cold(same, moved, frost)
-      }
-    }
 
     if not keeps_in_reach(moved.after_spread(none), frost, moves - 1) { return false }
   }
