@@ -265,7 +265,7 @@ test "running in a straight line loses The Long Border" {
   set_time_limit(120s)
   var game = Game.new(:tended(:nursery_row))
   _ = game.say("garden 6")
-  for line in each("e 3,e 1,e 2", "e 3,e 2,e 1", "e 3,e 3").split(',') {
+  for line in each("e 3,e 1,e 2", "e 3,e 2,e 1", "e 3,e 3", "e 3,e 1,e 1,e 1").split(',') {
     expect game.say(line).contains("\nYou run ")
   }
 
