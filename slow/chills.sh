@@ -28,4 +28,4 @@ counts=$(
 )
 
 echo "$counts"
-[ "$counts" = "16541 chilled, 8792 with no sure way, 3 won asleep, 6824 not bare" ]
+[ "$counts" = "16549 chilled, 8784 with no sure way, 3 won asleep, 6824 not bare" ]

@@ -21,8 +21,9 @@ test "a chill that leaves no sure way to win is refused" {
   expect Chill(:tended(:nursery_row), square("f7")) fails :no_sure_way
 }
 
-test "five of The Long Border's squares can be chilled" {
-  expect Chill(:tended(:long_border), square(each("b1", "g1", "h1", "i1", "j1"))) succeeds
+test "at least six of The Long Border's squares can be chilled" {
+  set_time_limit(120s)
+  expect Chill(:tended(:long_border), square(each("b1", "g1", "h1", "i1", "j1", "a2"))) succeeds
 }
 
 // This model shares nothing with the scout or the blizzard. It tries every move, knitting and

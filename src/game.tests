@@ -254,8 +254,8 @@ test "the almanac wins The Long Border, and the wild gardens come next" {
   for word in game.say("almanac").lines()[1].split(',') { _ = game.say(word) }
   dawn = game.say("sleep")
   expect dawn.contains("YOU WIN")
-    and dawn.contains("╌ 6 of 7")
-    and dawn.contains("╌ 23 of 24 stitches")
+    and dawn.contains("╌ 4 of 7")
+    and dawn.contains("╌ 17 of 24 stitches")
   expect dawn.ends_with("Type next for another garden, again, or quit.")
   expect game.say("next") == other.say("wild 1")
   expect game.say("next") == other.say("wild 2")

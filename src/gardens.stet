@@ -14,7 +14,7 @@ pub table Tended | title: Str        | blurb: Str                      | almanac
   four_winds     | "The Four Winds"  | "Quick to bolt. Do not dawdle." | "s3 s3 w4 n4 e3"
   two_gates      | "The Two Gates"   | "May be lifted and replanted."  | "w3 z z z z k3 e3"
   sundial        | "The Sundial"     | "Allow plenty of room."         | "n3 e3 e4 s3 w5 n2"
-  long_border    | "The Long Border" | "A heavy feeder. Takes it all." | "e3 e3 s4 w2 w5 n2 e4"
+  long_border    | "The Long Border" | "A heavy feeder. Takes it all." | "e3 s2 w3 w2 s2 e5"
 }
 
 // layout.parse says what the marks mean.
@@ -67,11 +67,11 @@ fn Tended.plan(self) -> Str {
       """
     :long_border => """
       *....*....*
-      *..........
+      ...........
       ....@......
-      .........T.
+      .........T*
       .#......C#.
-      D...PBMS...
+      D...PBMS#..
       ...........
       """
   }

@@ -5,9 +5,9 @@ import ./fixtures { after_turn, sample_gardens }
 import ./night { Move }
 
 // Plays the orders against the real Frost, and then waits for dawn.
-fn play(garden: Garden, orders: Str) -> Night {
+fn play(midnight: Night, orders: Str) -> Night {
   words = orders.words().list()
-  var night = garden.at_midnight()
+  var night = midnight
   while not night.is_dawn() {
     word = words.get(12 - night.turns_left) else "wait"
     some(:order(order)) = commands.parse(word) else panic("not an order")
@@ -20,12 +20,12 @@ fn play(garden: Garden, orders: Str) -> Night {
 test "the almanac's way beats Frost in every garden" {
   set_time_limit(120s)
   garden = each(sample_gardens)
-  expect play(garden, garden.almanac()).is_won()
+  expect play(garden.at_midnight(), garden.almanac()).is_won()
 }
 
 test "no garden is won by sleeping through the night" {
   set_time_limit(120s)
-  expect not play(each(sample_gardens), "").is_won()
+  expect not play(each(sample_gardens).at_midnight(), "").is_won()
 }
 
 // Lists each series of this many moves after which sleeping beats the real Frost. Many of them lead
@@ -120,6 +120,15 @@ expect Garden.from_number(1) == :tended(:nursery_row) and Garden.from_number(7) 
 
 // A Frost that was drawn toward every seedling at once lost to these, though they loop nothing.
 test "Frost doesn't waste the night wandering" {
-  expect not play(:tended(:long_border), "e3 e1 s1").is_won()
-  expect not play(:tended(:nursery_row), "s1 w1 n2").is_won()
+  border = layout.parse("""
+    *....*....*
+    ...........
+    ....@......
+    .........T.
+    .#......C#.
+    D...PBMS...
+    ...........
+    """)
+  expect not play(Night.new(border), "e3 e1 s1").is_won()
+  expect not play(Tended.nursery_row.at_midnight(), "s1 w1 n2").is_won()
 }
