@@ -21,7 +21,7 @@ counts=$(
       awk -v core="$core" -v cores="$cores" 'NR % cores + 1 == core' |
       while read -r garden; do printf '%s\n' "$garden" "$chills"; done |
       "$program" |
-      grep --line-buffered -oE 'Chilled at|no sure way|could sleep all night|bare at midnight' &
+      grep --line-buffered -oE 'Chilled at|knows no sure way|could sleep all night|bare at midnight' &
   done |
     awk '/Chilled/ { chilled++ } /sure/ { unsure++ } /sleep/ { asleep++ } /bare/ { taken++ }
       END { print chilled " chilled, " unsure " with no sure way, " asleep " won asleep, " taken " not bare" }'
