@@ -44,7 +44,7 @@ test "a garden's number is any digits, and nothing else" {
   expect parse("garden {each("-1", "+1", "1 2", "1x", "1.0", "1_0")}") is none
 }
 
-test "so is a wild garden's" {
+test "a wild garden's number is any digits, and nothing else" {
   expect parse(" Wild \t 37 ") == :wild(37) and parse("wild 0") == :wild(0)
   expect parse("wild {"9".repeat(30)}") == :wild(none)
   expect parse("wild {each("-1", "+1", "1 2", "1x", "1.0", "1_0")}") is none

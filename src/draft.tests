@@ -1,4 +1,4 @@
-import ./fixtures { expect_fair_midnight, night_in, square }
+import ./fixtures { expect_fair_midnight }
 
 test "a draft keeps the rules for midnight" (grade: Grade, seed: u64) {
   var rng = random.new(seed), found = 0

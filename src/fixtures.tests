@@ -118,7 +118,8 @@ pub fn night_with(stitches: rules.Stitches) -> Night {
   night
 }
 
-// What a wild garden's stones, frost and seedlings have to be like, in the ticket's own numbers.
+// What a wild garden's stones, frost and seedlings have to be like. The numbers are written out, so
+// that a slip in the constants of src/draft.stet is caught.
 pub fn expect_fair_midnight(garden: layout.Layout, seedlings: Int, frosts: Int) {
   expect 2 <= garden.ground.count(ground => ground is :stone) <= 8
   expect garden.ground.count(ground => ground is :seedling(_)) == seedlings

@@ -41,7 +41,10 @@ test "the forecast matches a frost that takes every square it may, all at once" 
   expect of(night) == plain_forecast(night)
 }
 
-test "it matches when there's a lot of wool on the ground too" (stitches: Stitches, seed: u64) {
+test "the forecast matches the plain one with a lot of wool on the ground" (
+  stitches: Stitches,
+  seed: u64,
+) {
   night = fixtures.unravelled(stitches, seed)
   expect of(night) == plain_forecast(night)
 }

@@ -17,7 +17,7 @@ test "pruning never costs Frost its best spread" (picks: List<(u8, u8)>) {
 }
 
 // A plain search six deep is only quick enough in a cramped garden.
-test "nor does it at the depth that the game plays" {
+test "pruning never costs Frost its best spread at the depth that the game plays" {
   set_time_limit(120s)
   start = night_in("P.*..B\n##.#.#\n##@..D")
   night = start.after_move(start.lamb_moves()[each(0..4)])

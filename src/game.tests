@@ -431,7 +431,7 @@ test "a chill that sleeping would win is refused" {
   expect game.say("look") == midnight and midnight.contains("12 turns left")
 }
 
-test "that refusal leaves the night, and the chill before it" {
+test "a chill that sleeping would win leaves the night, and the chill before it" {
   set_time_limit(120s)
   var game = Game.new(:tended(:nursery_row))
   pages = game.say_all(["wild 751", "chill c7", "wait", "chill d7", "look", "again", "sleep"])
@@ -655,7 +655,11 @@ test "whatever is typed, the printed pages keep the printed rules" (
 
 type WallSquare = Square where board.is_beside_wall(it)
 
-test "so do a chilled garden's" (garden: Garden, square: WallSquare, typed: List<Typed>) {
+test "whatever is typed in a chilled garden, the pages keep the printed rules" (
+  garden: Garden,
+  square: WallSquare,
+  typed: List<Typed>,
+) {
   set_time_limit(120s)
   var game = Game.new(garden)
   _ = game.say("chill {board.name(square)}")

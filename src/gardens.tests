@@ -17,13 +17,13 @@ fn play(midnight: Night, orders: Str) -> Night {
   night
 }
 
-test "the almanac's way beats Frost in every garden" {
+test "the almanac's way beats Frost in each of the twelve sample gardens" {
   set_time_limit(120s)
   garden = each(sample_gardens)
   expect play(garden.at_midnight(), garden.almanac()).is_won()
 }
 
-test "no garden is won by sleeping through the night" {
+test "none of the twelve sample gardens is won by sleeping through the night" {
   set_time_limit(120s)
   expect not play(each(sample_gardens).at_midnight(), "").is_won()
 }
@@ -88,12 +88,12 @@ fn expect_sure_win(written: Str, almanac: Str) {
   expect 2 * letters_in(plan) > seedlings
 }
 
-test "the almanac's way wins whatever Frost does" {
+test "the almanac's way wins each of the six gardens, whatever Frost does" {
   garden = each(Tended.all)
   expect_sure_win(garden.plan(), garden.almanac)
 }
 
-test "it does in every wild garden too" {
+test "the almanac's way wins every wild garden, whatever Frost does" {
   set_time_limit(120s)
   for number in 1..=999 {
     garden = wild.lay_out(number)
@@ -102,7 +102,7 @@ test "it does in every wild garden too" {
   }
 }
 
-test "it does in a chilled garden too" {
+test "the almanac's way wins each chill of the sample gardens, whatever Frost does" {
   set_time_limit(120s)
   garden = each(sample_gardens)
   for square in 0..board.square_count {

@@ -1,5 +1,5 @@
 // These tests run the real main on a simulated machine.
-import server/scenarios { becomes_true, run_command, start_command }
+import server/scenarios { run_command }
 
 fn transcript(input: Str) -> Text {
   var output = ""

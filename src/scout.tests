@@ -17,7 +17,7 @@ test "there's no way if the lamb can only save half" {
   expect find_way(night_in("P*.BT\n##@")) == "n1"
 }
 
-test "where the almanac only runs, it finds a sure way that is at least as short" {
+test "where the almanac only runs, the scout finds a sure way that is at least as short" {
   garden = each(fixtures.sample_gardens.filter(garden => garden != :tended(:two_gates)))
   midnight = garden.at_midnight()
   orders = commands.orders_in(find_way(midnight) else panic("there's a way"))

@@ -34,7 +34,7 @@ fn outline(garden: Layout, flips_columns: Bool, flips_rows: Bool) -> Text {
   marks
 }
 
-test "all 999 keep the rules for midnight, and they differ" {
+test "all 999 wild gardens keep the rules for midnight, and they differ" {
   set_time_limit(300s)
   var outlines = Set<Text>(), sharing = Map<Text, Int>()
   for number in 1..=999 {
@@ -89,7 +89,7 @@ fn is_won_in_one_move(garden: WildGarden) -> Bool {
 }
 
 // slow/gifts.sh tries all 999.
-test "one move and then sleep loses" {
+test "one move and then sleep loses the wild gardens at each end of each grade" {
   set_time_limit(120s)
   expect not is_won_in_one_move(lay_out(each(1, 333, 334, 666, 667, 999)))
 }
@@ -103,7 +103,7 @@ test "each number that's redrawn would have been a gift, and now isn't" {
   expect not is_won_in_one_move(lay_out(number))
 }
 
-test "no two moves make it safe to sleep" {
+test "no two moves make it safe to sleep in wild gardens 1, 500 and 999" {
   set_time_limit(120s)
   midnight = Night.new(lay_out(each(1, 500, 999)).layout)
   for first in midnight.lamb_moves() {
