@@ -1,5 +1,5 @@
 import ./board { square_count }
-import ./fixtures { after_turn, plan_of, sample_gardens, square }
+import ./fixtures { plan_of, sample_gardens, square, wins_by_waiting }
 
 fn outcome(garden: Garden, at: Square) -> Text {
   chill = Chill(garden, at) catch reason { return reason.name }
@@ -80,9 +80,7 @@ fn expected_outcome(unchilled: Str, at: Square) -> Text {
   calm = Night.new(layout.parse(plan.replace("*", ".")))
   if not model.can_win(calm, squares_marked(plan, "*")) { return "no_sure_way" }
 
-  var night = Night.new(layout.parse(plan))
-  while not night.is_dawn() { night = after_turn(night, :wait) }
-  if night.is_won() { "won_asleep" } else { plan }
+  if wins_by_waiting(Night.new(layout.parse(plan))) { "won_asleep" } else { plan }
 }
 
 // Sleeping would win three chills in wild garden 444, and two of those have no sure way either.

@@ -58,6 +58,18 @@ pub fn after_turn(night: Night, move: Move) -> Night {
   moved.after_spread(frost.decide(moved).choice)
 }
 
+// Tells whether the lamb wins by waiting until dawn against the game's Frost. It stops once too
+// many seedlings have frozen, since nothing thaws. The tests check src/slumber.stet against it, so
+// it mustn't call that.
+pub fn wins_by_waiting(start: Night) -> Bool {
+  var night = start
+  while not night.is_dawn() and night.survivors() >= night.survivors_needed() {
+    night = after_turn(night, :wait)
+  }
+
+  night.is_won()
+}
+
 fn mixed_garden() -> Night {
   night_in(
     "*.........*\n...#...B...\n.P.........\n.....@..#..\n..D........\n.......R...\n....*......"

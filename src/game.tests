@@ -14,6 +14,13 @@ fn printed(reply: Reply) -> Text {
 }
 
 fn Game.say(edit self, line: Str) -> Text { printed(@respond(line)) }
+fn Game.say_all(edit self, lines: [Str]) -> List<Text> { lines.map(line => @say(line)) }
+
+// Types each move on the almanac's page, and returns the replies.
+fn Game.follow_almanac(edit self) -> List<Text> {
+  page = @say("almanac")
+  @say_all(page.lines()[1].split(',').list())
+}
 
 test "a refused move says why, and takes no turn" {
   var game = Game.new(:tended(:nursery_row))
@@ -228,7 +235,7 @@ test "a number gives the same wild garden, whatever was played before" {
 
 test "wild garden 999 is the last" {
   var game = Game.new(:wild(999))
-  for word in game.say("almanac").lines()[1].split(',') { _ = game.say(word) }
+  _ = game.follow_almanac()
   dawn = game.say("sleep")
   expect dawn.contains("YOU WIN") and dawn.contains("\nThat was the last garden.")
   before = game.say("look")
@@ -251,7 +258,7 @@ test "The Long Border has its name, its lamb and its seven seedlings" {
 test "the almanac wins The Long Border, and the wild gardens come next" {
   set_time_limit(120s)
   var game = Game.new(:tended(:long_border)), other = Game.new(:tended(:nursery_row))
-  for word in game.say("almanac").lines()[1].split(',') { _ = game.say(word) }
+  _ = game.follow_almanac()
   dawn = game.say("sleep")
   expect dawn.contains("YOU WIN")
     and dawn.contains("╌ 4 of 7")
@@ -317,8 +324,6 @@ fn frost_on(page: Str) -> Text {
 
   names.join(" ")
 }
-
-fn Game.say_all(edit self, lines: [Str]) -> List<Text> { lines.map(line => @say(line)) }
 
 test "a chilled garden is drawn, won and named" {
   var game = Game.new(:tended(:nursery_row))
@@ -477,7 +482,7 @@ test "where a chill spoils the old way, typing the almanac's new one wins" {
   old_page = game.say("almanac")
   page = game.say_all(["chill {name}", "wait", "again", "almanac"])[3]
   expect page != old_page
-  for word in page.lines()[1].split(',') { expect game.say(word).contains("\nYou run ") }
+  for reply in game.follow_almanac() { expect reply.contains("\nYou run ") }
   expect game.say("look").contains("Enough are out of Frost's reach.")
   expect game.say("sleep").contains("YOU WIN.")
 }
@@ -485,7 +490,7 @@ test "where a chill spoils the old way, typing the almanac's new one wins" {
 test "typing what the almanac prints wins the garden" {
   garden = each(fixtures.sample_gardens)
   var game = Game.new(garden)
-  for word in game.say("almanac").lines()[1].split(',') { _ = game.say(word) }
+  _ = game.follow_almanac()
   expect game.say("look").contains("Enough are out of Frost's reach.")
   expect game.say("sleep").contains("YOU WIN.")
   expect game.say("look").contains("Type next") == (garden != :wild(999))

@@ -1,31 +1,29 @@
 import ./board
 import ./chill { Chill }
 import ./commands
-import ./fixtures { after_turn, sample_gardens }
+import ./fixtures { after_turn, sample_gardens, wins_by_waiting }
 import ./night { Move }
 
 // Plays the orders against the real Frost, and then waits for dawn.
-fn play(midnight: Night, orders: Str) -> Night {
-  words = orders.words().list()
+fn is_won_by(midnight: Night, orders: Str) -> Bool {
   var night = midnight
-  while not night.is_dawn() {
-    word = words.get(12 - night.turns_left) else "wait"
+  for word in orders.words() {
     some(:order(order)) = commands.parse(word) else panic("not an order")
     night = after_turn(night, order.to_move(night))
   }
 
-  night
+  wins_by_waiting(night)
 }
 
 test "the almanac's way beats Frost in each of the twelve sample gardens" {
   set_time_limit(120s)
   garden = each(sample_gardens)
-  expect play(garden.at_midnight(), garden.almanac()).is_won()
+  expect is_won_by(garden.at_midnight(), garden.almanac())
 }
 
 test "none of the twelve sample gardens is won by sleeping through the night" {
   set_time_limit(120s)
-  expect not play(each(sample_gardens).at_midnight(), "").is_won()
+  expect not wins_by_waiting(each(sample_gardens).at_midnight())
 }
 
 // Lists each series of this many moves after which sleeping beats the real Frost. Many of them lead
@@ -129,6 +127,6 @@ test "Frost doesn't waste the night wandering" {
     D...PBMS...
     ...........
     """)
-  expect not play(Night.new(border), "e3 e1 s1").is_won()
-  expect not play(Tended.nursery_row.at_midnight(), "s1 w1 n2").is_won()
+  expect not is_won_by(Night.new(border), "e3 e1 s1")
+  expect not is_won_by(Tended.nursery_row.at_midnight(), "s1 w1 n2")
 }

@@ -1,7 +1,7 @@
 import crc
 import ./forecast
 import ./board { square_count }
-import ./fixtures { after_turn, expect_fair_midnight, layout_in }
+import ./fixtures { after_turn, expect_fair_midnight, layout_in, wins_by_waiting }
 
 fn passes(plan: Str, almanac: Str) -> Bool {
   check(Draft { layout: layout_in(plan), almanac }) is not none
@@ -78,14 +78,7 @@ test "every number gives the garden that it always has" {
 
 fn is_won_in_one_move(garden: WildGarden) -> Bool {
   midnight = Night.new(garden.layout)
-  midnight.lamb_moves().any(move => {
-    var night = after_turn(midnight, move)
-    while not night.is_dawn() and night.survivors() >= night.survivors_needed() {
-      night = after_turn(night, :wait)
-    }
-
-    night.is_won()
-  })
+  midnight.lamb_moves().any(move => wins_by_waiting(after_turn(midnight, move)))
 }
 
 // slow/gifts.sh tries all 999.
