@@ -155,6 +155,12 @@ test "asking for a page takes no turn" {
   expect page.lines().all(row => row.char_count() <= 80)
 }
 
+// src/help.tests checks what the rules say.
+test "help prints the whole of the rules" {
+  var game = Game.new(:tended(:nursery_row))
+  expect game.say("help") == help.rules
+}
+
 test "sleeping is waiting until dawn, and tells each of Frost's moves" {
   set_time_limit(120s)
   var sleeper = Game.new(:tended(:nursery_row))
@@ -458,13 +464,6 @@ test "a chill that one move and then sleep would win is allowed" {
   pages = game.say_all(["wild 833", "chill a7", "n 1", "sleep"])
   expect pages[1].contains("Chilled at a7.")
   for text in ["YOU WIN", "╌ 4 of 7", "╌ 1 of 24 stitches"] { expect pages[3].contains(text) }
-}
-
-test "the rules tell of chill" { expect help.rules.contains(" chill f1 ") }
-
-test "help lists next, and both reasons for refusing a bare square beside the wall" {
-  var game = Game.new(:tended(:nursery_row))
-  expect game.say("help").contains(each("  next  ", "no sure way to win", "sleeping would win"))
 }
 
 test "a chill that the old moves still win is allowed" {

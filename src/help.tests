@@ -30,7 +30,8 @@ fn warning_of(refusal: Refusal) -> Str {
 }
 
 test "the rules list every command" (command: Command) {
-  expect rules.contains("  {entry_for(command)}")
+  entry = entry_for(command)
+  expect rules.contains("  {entry} ") or rules.ends_with("  {entry}")
 }
 
 test "the rules warn of every reason for refusing a chill" {
