@@ -1,9 +1,34 @@
 import ./board
 import ./fixtures
-import ./plants
+import ./game/checker { play_and_check, printed_squares, shows_frost }
 
-// Every reply that these tests see comes through here, and has to fit the screen.
-fn printed(reply: Reply) -> Text {
+// A game that's played by typing lines, and reading what it prints.
+pub type TestGame { game: Game }
+
+pub fn TestGame.new(garden: Garden = :tended(:nursery_row)) -> TestGame {
+  TestGame { game: Game.new(garden) }
+}
+
+// Takes up a night that needn't have begun in this garden.
+pub fn TestGame.at(night: Night, garden: Garden = :tended(:nursery_row)) -> TestGame {
+  TestGame { game: Game { garden, night } }
+}
+
+pub fn TestGame.night(self) -> Night { @game.night }
+pub fn TestGame.prompt(self) -> Text { @game.prompt() }
+pub fn TestGame.opening(self) -> Text { printed(:lines(@game.opening())) }
+pub fn TestGame.respond(edit self, line: Str) -> Reply { @game.respond(line) }
+pub fn TestGame.say(edit self, line: Str) -> Text { printed(@respond(line)) }
+pub fn TestGame.say_all(edit self, lines: [Str]) -> List<Text> { lines.map(line => @say(line)) }
+
+// Types each move on the almanac's page, and returns the replies.
+pub fn TestGame.follow_almanac(edit self) -> List<Text> {
+  page = @say("almanac")
+  @say_all(page.lines()[1].split(',').list())
+}
+
+// Every reply that the tests see comes through here, and has to fit the screen.
+pub fn printed(reply: Reply) -> Text {
   text: Text = match reply {
     :lines(lines) | :refused(lines) => lines.join("\n")
     :goodbye => ""
@@ -13,26 +38,17 @@ fn printed(reply: Reply) -> Text {
   text
 }
 
-fn Game.say(edit self, line: Str) -> Text { printed(@respond(line)) }
-fn Game.say_all(edit self, lines: [Str]) -> List<Text> { lines.map(line => @say(line)) }
-
-// Types each move on the almanac's page, and returns the replies.
-fn Game.follow_almanac(edit self) -> List<Text> {
-  page = @say("almanac")
-  @say_all(page.lines()[1].split(',').list())
-}
-
 test "a refused move says why, and takes no turn" {
-  var game = Game.new(:tended(:nursery_row))
+  var game = TestGame()
   expect game.say("e 4") == "At your size you can only go 3 squares in a turn."
   expect game.say("knit") == "You only have 0 on the ground to knit up."
   expect game.say("baa").starts_with("That isn't something a lamb can do.")
-  expect game.night.turns_left == 12
+  expect game.night().turns_left == 12
 }
 
 test "a refusal gives the lamb's real dash, and the wool that it really has out" {
   spent = each(0..24)
-  var game = Game { garden: :tended(:nursery_row), night: fixtures.night_with(24 - spent) }
+  var game = TestGame.at(fixtures.night_with(24 - spent))
   expect game.say("e 99") == "At your size you can only go {3 + spent / 6} squares in a turn."
   expect game.say("knit 99") == "You only have {spent} on the ground to knit up."
 }
@@ -44,30 +60,30 @@ test "a blocked run names what's in the way" {
     ("@P", "You would trample a seedling."),
     ("@*", "You can't run over frost."),
   )
-  var game = Game { garden: :tended(:nursery_row), night: fixtures.night_in(plan) }
+  var game = TestGame.at(fixtures.night_in(plan))
   expect game.say("e") == reason
 }
 
 test "Frost passes when it's shut in" {
-  var game = Game { garden: :tended(:nursery_row), night: fixtures.night_in("*@.P") }
-  game.play_and_check(["e", "wait"])
+  var game = TestGame.at(fixtures.night_in("*@.P"))
+  play_and_check(edit game, ["e", "wait"])
   expect game.say("sleep")
     .contains("and sleep.\nFrost feels along the wool, and finds nowhere to go.\n\n")
 }
 
 test "knitting brings parts back" {
-  var game = Game.new(:tended(:nursery_row))
+  var game = TestGame()
   _ = game.say("e")
   expect game.say("w").contains("You knit up 3 stitches. You get back your tail.")
 }
 
 test "a run tells every part that it costs" {
-  var game = Game { garden: :tended(:nursery_row), night: fixtures.night_with(18) }
+  var game = TestGame.at(fixtures.night_with(18))
   expect game.say("e 3").contains("You run 3 east. You lose an ear and a hind leg.\n")
 }
 
 test "news that's too long for a line goes on to the next" {
-  var game = Game.new(:tended(:nursery_row))
+  var game = TestGame()
   for line in ["w 2", "n", "e", "e", "e", "s", "w"] { _ = game.say(line) }
   expect game.say("e").contains(
     "\nYou knit up 5 stitches. You get back your chest, the other ear, your topknot and\nyour face.\n"
@@ -81,20 +97,18 @@ test "the reply to any move, by a lamb of any size, fits in 80 columns" {
   expect night.stitches == stitches
   for word in ["n", "e", "s", "w", "knit"] {
     for distance in 1..=7 {
-      var game = Game { garden: :tended(:nursery_row), night }
+      var game = TestGame.at(night)
       expect game.say("{word} {distance}").lines().all(line => line.char_count() <= 80)
     }
   }
 }
 
-test "the rules that open the game fit in 80 columns" {
-  _ = printed(:lines(Game.new(:tended(:nursery_row)).opening()))
-}
+test "the rules that open the game fit in 80 columns" { _ = TestGame().opening() }
 
 // Plays a night through, and keeps the game as it stands each time that it has a new prompt.
-fn stages_of(garden: Garden, way: Str) -> List<Game> {
-  var game = Game.new(garden)
-  var stages: List<Game> = [game]
+fn stages_of(garden: Garden, way: Str) -> List<TestGame> {
+  var game = TestGame(garden)
+  var stages: List<TestGame> = [game]
   words = way.words().list()
   for turn in 0..12 {
     _ = game.say(words.get(turn) else "wait")
@@ -108,7 +122,7 @@ test "the reply to any command, at any stage of a night won or lost, fits in 80 
   set_time_limit(120s)
   garden = each(fixtures.sample_gardens)
   stages = stages_of(garden, each(garden.almanac(), ""))
-  expect stages[stages.size - 1].night.is_dawn()
+  expect stages[stages.size - 1].night().is_dawn()
   for stage in stages {
     for word in "n e s w knit wait sleep look help almanac again next garden wild quit baa".words() {
       for number in ["", "1", "99"] {
@@ -125,13 +139,13 @@ test "the reply to any command, at any stage of a night won or lost, fits in 80 
 }
 
 test "there are no moves after dawn" {
-  var game = Game.new(:tended(:nursery_row))
+  var game = TestGame()
   expect game.say("sleep").contains("FROST WINS.")
   expect game.say(each("n", "wait", "sleep")).starts_with("The night is over.")
 }
 
 test "a move after a lost night is refused in 80 columns" {
-  var game = Game.new(:tended(:nursery_row))
+  var game = TestGame()
   _ = game.say("sleep")
   expect game.say("e").lines() == [
     "The night is over. Type again to try once more, almanac for a way to win,",
@@ -140,7 +154,7 @@ test "a move after a lost night is refused in 80 columns" {
 }
 
 test "asking for a page takes no turn" {
-  var game = Game.new(:tended(:nursery_row))
+  var game = TestGame()
   _ = game.say("e")
   before = game
   (line, heading) = each(
@@ -157,13 +171,13 @@ test "asking for a page takes no turn" {
 
 // src/help.tests checks what the rules say.
 test "help prints the whole of the rules" {
-  var game = Game.new(:tended(:nursery_row))
+  var game = TestGame()
   expect game.say("help") == help.rules
 }
 
 test "sleeping is waiting until dawn, and tells each of Frost's moves" {
   set_time_limit(120s)
-  var sleeper = Game.new(:tended(:nursery_row))
+  var sleeper = TestGame()
   _ = sleeper.say("e")
   var waiter = copy sleeper
   page = sleeper.say("sleep")
@@ -182,30 +196,30 @@ test "the printed rules give the real numbers" {
 }
 
 test "the player can move between gardens, and start again" {
-  var game = Game.new(:tended(:nursery_row))
+  var game = TestGame()
   expect game.say("gardens").contains("6  The Long Border")
   expect game.say("next").contains("THE CROSS WALLS")
   _ = game.say("n")
-  expect game.say("again").contains("12 turns left") and game.night.stitches == 24
+  expect game.say("again").contains("12 turns left") and game.night().stitches == 24
   expect game.say("garden 6").contains("THE LONG BORDER")
   expect game.say("garden 7").starts_with("Gardens are numbered 1 to 6.")
   expect game.say("next").contains("WILD GARDEN                         No. 1")
   expect game.say("next").contains("WILD GARDEN                         No. 2")
   _ = game.say("wait")
-  expect game.say("again").contains("12 turns left") and game == Game.new(:wild(2))
+  expect game.say("again").contains("12 turns left") and game == TestGame(:wild(2))
 }
 
 test "garden with any other digits is told the right ones" {
-  var game = Game.new(:tended(:four_winds))
+  var game = TestGame(:tended(:four_winds))
   expect game.say("garden {each("0", "00", "7", "9223372036854775807", "99999999999999999999999")}")
     == "Gardens are numbered 1 to 6. Type gardens to see them, or wild for more."
-  expect game == Game.new(:tended(:four_winds))
+  expect game == TestGame(:tended(:four_winds))
 }
 
 test "the packet and the sowing instructions name the garden that was asked for" {
   number = each(1..=6)
   title = gardens.Tended.all[number - 1].title
-  var game = Game.new(:tended(:nursery_row))
+  var game = TestGame()
   heading = game.say("garden {number}").lines()[2]
   expect heading.contains(title.upper_ascii()) and heading.contains("No. {number} ")
   expect game.say("sleep").contains("{title} │")
@@ -221,7 +235,7 @@ test "a wild garden's pages give its number and its grade" {
     (667, "Tender", "4 of 7", 4),
     (999, "Tender", "4 of 7", 4),
   )
-  var game = Game.new(:tended(:nursery_row))
+  var game = TestGame()
   page = game.say("wild {number}")
   expect page.lines()[2].starts_with("│ WILD GARDEN  ")
     and page.lines()[2].contains(" No. {number} │")
@@ -234,13 +248,13 @@ test "a wild garden's pages give its number and its grade" {
 }
 
 test "a number gives the same wild garden, whatever was played before" {
-  var game = Game.new(:tended(:nursery_row))
+  var game = TestGame()
   pages = ["wild 500", "wait", "again", "garden 2", "sleep", "WILD500"].map(line => game.say(line))
   expect pages[0] == pages[2] and pages[0] == pages[5]
 }
 
 test "wild garden 999 is the last" {
-  var game = Game.new(:wild(999))
+  var game = TestGame(:wild(999))
   _ = game.follow_almanac()
   dawn = game.say("sleep")
   expect dawn.contains("YOU WIN") and dawn.contains("\nThat was the last garden.")
@@ -250,7 +264,7 @@ test "wild garden 999 is the last" {
 }
 
 test "The Long Border has its name, its lamb and its seven seedlings" {
-  var game = Game.new(:tended(:nursery_row))
+  var game = TestGame()
   page = game.say("garden 6")
   for text in ["THE LONG BORDER", "A heavy feeder. Takes it all.", "save 4 of 7"] {
     expect page.contains(text)
@@ -263,7 +277,7 @@ test "The Long Border has its name, its lamb and its seven seedlings" {
 
 test "the almanac wins The Long Border, and the wild gardens come next" {
   set_time_limit(120s)
-  var game = Game.new(:tended(:long_border)), other = Game.new(:tended(:nursery_row))
+  var game = TestGame(:tended(:long_border)), other = TestGame()
   _ = game.follow_almanac()
   dawn = game.say("sleep")
   expect dawn.contains("YOU WIN")
@@ -276,7 +290,7 @@ test "the almanac wins The Long Border, and the wild gardens come next" {
 
 test "running in a straight line loses The Long Border" {
   set_time_limit(120s)
-  var game = Game.new(:tended(:nursery_row))
+  var game = TestGame()
   _ = game.say("garden 6")
   for line in each("e 3,e 1,e 2", "e 3,e 2,e 1", "e 3,e 3", "e 3,e 1,e 1,e 1").split(',') {
     expect game.say(line).contains("\nYou run ")
@@ -286,13 +300,13 @@ test "running in a straight line loses The Long Border" {
 }
 
 test "a seedling that's alive at dawn is saved, though nothing loops it" {
-  var game = Game.new(:tended(:two_gates))
+  var game = TestGame(:tended(:two_gates))
   for word in "z z w3 z z z z k3".words() { _ = game.say(word) }
-  expect game.say("sleep").contains("YOU WIN") and game.night.stitches == 24
+  expect game.say("sleep").contains("YOU WIN") and game.night().stitches == 24
 }
 
 test "wild with a wrong number, or with none, changes nothing" {
-  var game = Game.new(:wild(3))
+  var game = TestGame(:wild(3))
   _ = game.say("wait")
   for digits in ["0", "1000", "9223372036854775807", "99999999999999999999999"] {
     expect game.say("wild {digits}") == "Wild gardens are numbered 1 to 999."
@@ -309,7 +323,7 @@ test "wild with a wrong number, or with none, changes nothing" {
 }
 
 test "garden and a number leads from a wild garden back to the six" {
-  var game = Game.new(:wild(3))
+  var game = TestGame(:wild(3))
   expect game.say(each("garden 0", "garden 7"))
     == "Gardens are numbered 1 to 6. Type gardens to see them, or wild for more."
   expect game.say("garden 3").contains("THE FOUR WINDS")
@@ -317,7 +331,7 @@ test "garden and a number leads from a wild garden back to the six" {
 }
 
 test "the rules and the list of gardens tell of wild" {
-  var game = Game.new(:tended(:nursery_row))
+  var game = TestGame()
   expect game.say(each("help", "gardens")).contains(" wild ")
 }
 
@@ -332,7 +346,7 @@ fn frost_on(page: Str) -> Text {
 }
 
 test "a chilled garden is drawn, won and named" {
-  var game = Game.new(:tended(:nursery_row))
+  var game = TestGame()
   page = game.say("chill f1")
   expect frost_on(page) == "a1 f1 k1" and page.lines()[3].starts_with("│ Chilled at f1.  ")
   for text in [
@@ -353,14 +367,14 @@ test "a chilled garden is drawn, won and named" {
 
 test "again restarts the chilled garden, and so does the same chill after dawn" {
   set_time_limit(120s)
-  var game = Game.new(:tended(:nursery_row))
+  var game = TestGame()
   pages = game.say_all(["chill f1", "e 3", "wait", "again", "sleep", "CHILL F1"])
   expect pages[0] == pages[3] and pages[0] == pages[5]
 }
 
 test "another chill takes the place of the first" {
-  var game = Game.new(:tended(:nursery_row))
-  opening = game.opening().join("\n")
+  var game = TestGame()
+  opening = game.opening()
   page = game.say_all(["chill f1", "chill k5"])[1]
   expect frost_on(page) == "a1 k1 k5"
   for text in ["Chilled at k5.", "Pea      6 away", "Bean     5 away", "Tomato   4 away"] {
@@ -372,7 +386,7 @@ test "another chill takes the place of the first" {
 
 test "a wild garden can be chilled, and the next one isn't" {
   set_time_limit(120s)
-  var game = Game.new(:tended(:nursery_row)), other = Game.new(:tended(:nursery_row))
+  var game = TestGame(), other = TestGame()
   page = game.say_all(["wild 37", "chill k4"])[1]
   expect page.contains("WILD GARDEN") and page.contains("No. 37 ")
   expect page.lines()[3].starts_with("│ Chilled at k4.  ") and frost_on(page) == "k1 k4 a6"
@@ -382,14 +396,14 @@ test "a wild garden can be chilled, and the next one isn't" {
 }
 
 test "a garden that's opened after a chill is unchilled" {
-  var game = Game.new(:wild(37)), other = Game.new(:wild(37))
+  var game = TestGame(:wild(37)), other = TestGame(:wild(37))
   expect game.say("chill k4").contains("Chilled")
   line = each("next", "garden 3", "wild 37")
   expect game.say(line) == other.say(line) and game == other
 }
 
 test "chill needs a square beside the wall" {
-  var game = Game.new(:tended(:nursery_row))
+  var game = TestGame()
   _ = game.say_all(["garden 2", "wait"])
   for line in ["chill", "chill f4", "chill l1", "chill a8", "chill frost"] {
     expect game.say(line) == "Name a square beside the wall, as in chill f1."
@@ -401,7 +415,7 @@ test "chill needs a square beside the wall" {
 }
 
 test "chill needs a square that's bare at midnight" {
-  var game = Game.new(:tended(:nursery_row))
+  var game = TestGame()
   _ = game.say_all(["garden 2", "n 2"])
   for line in ["chill f1", "chill a1", "chill i7"] {
     expect game.say(line) == "That square isn't bare at midnight."
@@ -411,7 +425,7 @@ test "chill needs a square that's bare at midnight" {
 }
 
 test "a square that Frost took in the night can be chilled" {
-  var game = Game.new(:tended(:nursery_row))
+  var game = TestGame()
   pages = game.say_all(["e 3", "wait", "chill c1"])
   expect pages[0].contains("spreads to b1.") and pages[1].contains("spreads to c1.")
   expect frost_on(pages[2]) == "a1 c1 k1"
@@ -420,7 +434,7 @@ test "a square that Frost took in the night can be chilled" {
 }
 
 test "a chill that's refused leaves the night, and the chill before it" {
-  var game = Game.new(:tended(:nursery_row))
+  var game = TestGame()
   _ = game.say_all(["chill f1", "e 3"])
   before = game
   (line, reason) = each(
@@ -436,7 +450,7 @@ const sleep_would_win = "You could sleep all night and win with frost there. Try
 test "a chill that sleeping would win is refused" {
   set_time_limit(120s)
   (number, name) = each((751, "d7"), (431, "k7"), (444, "k1"))
-  var game = Game.new(:tended(:nursery_row))
+  var game = TestGame()
   midnight = game.say("wild {number}")
   expect game.say("chill {name}") == sleep_would_win
   expect game.say("look") == midnight and midnight.contains("12 turns left")
@@ -444,7 +458,7 @@ test "a chill that sleeping would win is refused" {
 
 test "a chill that sleeping would win leaves the night, and the chill before it" {
   set_time_limit(120s)
-  var game = Game.new(:tended(:nursery_row))
+  var game = TestGame()
   pages = game.say_all(["wild 751", "chill c7", "wait", "chill d7", "look", "again", "sleep"])
   expect pages[3] == sleep_would_win
   expect pages[4].contains("Chilled at c7.") and pages[4].contains("11 turns left")
@@ -453,14 +467,14 @@ test "a chill that sleeping would win leaves the night, and the chill before it"
 
 test "a chill with no sure way is refused for that, even if sleeping would win" {
   (garden, name) = each((Garden.tended(:nursery_row), "e7"), (:wild(30), "c1"), (:wild(444), "e1"))
-  var game = Game.new(garden)
+  var game = TestGame(garden)
   expect game.say("chill {name}")
     == "The almanac knows no sure way to win with frost there. Try another square."
 }
 
 test "a chill that one move and then sleep would win is allowed" {
   set_time_limit(120s)
-  var game = Game.new(:tended(:nursery_row))
+  var game = TestGame()
   pages = game.say_all(["wild 833", "chill a7", "n 1", "sleep"])
   expect pages[1].contains("Chilled at a7.")
   for text in ["YOU WIN", "╌ 4 of 7", "╌ 1 of 24 stitches"] { expect pages[3].contains(text) }
@@ -468,7 +482,7 @@ test "a chill that one move and then sleep would win is allowed" {
 
 test "a chill that the old moves still win is allowed" {
   set_time_limit(120s)
-  var game = Game.new(:tended(:nursery_row))
+  var game = TestGame()
   dawn = game.say_all(["garden 3", "chill b1", "s 3", "s 3", "w 4", "n 4", "e 3", "sleep"])[7]
   expect dawn.contains("YOU WIN") and dawn.contains(" The Four Winds, chilled at b1 │")
 }
@@ -477,7 +491,7 @@ test "where a chill spoils the old way, typing the almanac's new one wins" {
   set_time_limit(120s)
   (garden, name) =
     each((Garden.tended(:nursery_row), "a4"), (:tended(:cross_walls), "a7"), (:wild(41), "e7"))
-  var game = Game.new(garden)
+  var game = TestGame(garden)
   old_page = game.say("almanac")
   page = game.say_all(["chill {name}", "wait", "again", "almanac"])[3]
   expect page != old_page
@@ -488,7 +502,7 @@ test "where a chill spoils the old way, typing the almanac's new one wins" {
 
 test "typing what the almanac prints wins the garden" {
   garden = each(fixtures.sample_gardens)
-  var game = Game.new(garden)
+  var game = TestGame(garden)
   _ = game.follow_almanac()
   expect game.say("look").contains("Enough are out of Frost's reach.")
   expect game.say("sleep").contains("YOU WIN.")
@@ -499,203 +513,18 @@ test "typing what the almanac prints wins the garden" {
 test "sleep is only promised if Frost would come too late" {
   set_time_limit(120s)
   (last_row, is_safe) = each(("##########P", false), ("#########P.", true))
-  var game = Game {
-    garden: :tended(:nursery_row),
-    night: fixtures.night_in("*..........\n@#########.\n{last_row}"),
-  }
-
+  var game = TestGame.at(fixtures.night_in("*..........\n@#########.\n{last_row}"))
   expect game.say("look").contains("You can sleep") == is_safe
   expect game.say("sleep").contains("YOU WIN.") == is_safe
 }
 
-table Typed   | line: Str {
-  north       | "n"
-  east        | "e"
-  south       | "s"
-  west        | "w"
-  short_north | "n 1"
-  short_east  | "e 2"
-  long_south  | "s 5"
-  knit        | "knit"
-  short_knit  | "k1"
-  wait        | "wait"
-  nonsense    | "baa"
-}
-
-// Reads the squares back from the packet, as a player would.
-fn printed_squares(page: Str) -> List<Text> {
-  var squares = List<Text>()
-  for line in page.lines() {
-    row = line.split_text("┃").get(1) else continue
-    for cell in row.char_list().chunks(3) { squares.push("{cell[0]}{cell[1]}{cell[2]}") }
-  }
-
-  squares
-}
-
-fn shows_frost(cell: Str) -> Bool { cell.has('*') }
-
-fn shows_wool(cell: Str) -> Bool {
-  ["o", "│", "─", "╭", "╮", "╰", "╯"].any(yarn => cell.contains(yarn))
-    and not shows_frost(cell)
-    and not cell.has('@')
-}
-
-fn shows_shelter(cell: Str) -> Bool { cell.has('(') or cell.contains("°") }
-
-// Checks a page against the night that it shows, and its words against its picture.
-fn expect_true_page(page: Str, shown: Night) {
-  squares = printed_squares(page)
-  expect page.lines().all(line => line.char_count() <= 80)
-  expect squares.count(cell => cell.has('@')) == 1 and squares[shown.lamb()].has('@')
-  for at, cell in squares {
-    expect shows_frost(cell) == shown.frost[at]
-    expect shows_wool(cell) == (shown.strand.has(at) and at != shown.lamb())
-  }
-
-  wool = squares.count(cell => shows_wool(cell))
-  expect wool < 24 and page.contains("  {24 - wool} on you + {wool} on the ground")
-  expect page.contains("Dash: up to {3 + wool / 6} squares")
-  expect page.contains(" {shown.turns_left} turn")
-
-  alive = squares.count(cell => cell.bytes.any(mark => mark is 'A'..='Z'))
-  frozen = squares.count(cell => shows_frost(cell) and cell[1].is_letter())
-  is_dawn = shown.turns_left == 0
-  expect page.contains("save {(alive + frozen) / 2 + 1} of {alive + frozen} ")
-  expect page.contains("YOU WIN.") == (is_dawn and alive > frozen)
-  expect page.contains("FROST WINS.") == (is_dawn and alive <= frozen)
-  expect page.contains("Too many have frozen") == (not is_dawn and alive <= frozen)
-
-  var out_of_reach = 0
-  for at, spreads in forecast.of(shown) {
-    is_bare = not shown.strand.has(at) and shown.ground[at] is not :stone
-    expect shows_shelter(squares[at]) == (is_bare and spreads is none)
-    :seedling(plant) = shown.ground[at] else continue
-    state: Text = match spreads {
-      none => "snug"
-      some(0) => "frozen"
-      some(needed) => "{needed} away"
-    }
-
-    expect page.contains("{plant.title().pad_end(8)} {state} ")
-    if (spreads else 99) > shown.turns_left { out_of_reach += 1 }
-  }
-
-  expect page.contains("You can sleep") == (not is_dawn and 2 * out_of_reach > alive + frozen)
-  if is_dawn {
-    expect page.contains("╌ {alive} of {alive + frozen} ")
-    expect page.contains("╌ {wool} of 24 stitches")
-  }
-}
-
-// How the news should begin, going by where the lamb went and how many stitches that took.
-fn told_move(from: Int, to: Int, spent: Int) -> Text {
-  if spent == 0 { return "\nYou keep still.\n" }
-  if spent < 0 { return "\nYou knit up {-spent} stitch" }
-  way = match (to - from) / spent {
-    -11 => "north"
-    1 => "east"
-    11 => "south"
-    else => "west"
-  }
-
-  "\nYou run {spent} {way}."
-}
-
-// Types each line, and checks the page that it prints against the one before.
-fn Game.play_and_check(edit self, typed: [Str]) {
-  var before = printed_squares(@say("look"))
-  for line in typed {
-    (from, stitches) = (@night.lamb(), @night.stitches)
-    reply = @respond(line)
-    page = printed(reply)
-    if reply is not :lines(_) {
-      expect printed_squares(@say("look")) == before
-      continue
-    }
-
-    after = printed_squares(page)
-    expect_true_page(page, @night)
-    expect page.contains(told_move(from, @night.lamb(), stitches - @night.stitches))
-
-    var spreads = 0
-    for at, cell in after {
-      if shows_frost(before[at]) { expect shows_frost(cell) }
-      if shows_frost(cell) and not shows_frost(before[at]) {
-        spreads += 1
-        if plants.Plant.from_letter(cell.upper_ascii()[1]) is some(plant) {
-          expect page.contains("freezes the {plant.name} at {board.name(at)}.\n")
-        } else {
-          expect page.contains("spreads to {board.name(at)}.\n") and cell == ">*<"
-        }
-
-        sides = [
-          at - 11,
-          at + 11,
-          if at % 11 > 0 { at - 1 } else { -1 },
-          if at % 11 < 10 { at + 1 } else { -1 },
-        ]
-        expect sides.any(side => before.get(side) is some(other) and shows_frost(other))
-        expect before[at] != "▓▓▓"
-        if not page.contains("You knit") {
-          expect not shows_wool(before[at]) and not shows_shelter(before[at])
-        }
-      }
-    }
-
-    expect spreads == if page.contains("nowhere to go") { 0 } else { 1 }
-    before = after
-  }
-}
-
-test "whatever is typed, the printed pages keep the printed rules" (
-  garden: Garden,
-  typed: List<Typed>,
-) {
-  set_time_limit(120s)
-  var game = Game.new(garden)
-  game.play_and_check(typed.map(each_line => each_line.line))
-}
-
-type WallSquare = Square where board.is_beside_wall(it)
-
-test "whatever is typed in a chilled garden, the pages keep the printed rules" (
-  garden: Garden,
-  square: WallSquare,
-  typed: List<Typed>,
-) {
-  set_time_limit(120s)
-  var game = Game.new(garden)
-  _ = game.say("chill {board.name(square)}")
-  game.play_and_check(typed.map(each_line => each_line.line))
-}
-
-// The Two Gates has no room for a lamb to get this small.
-type RoomyGarden = gardens.Tended where it is not :two_gates
-type FewStitches = Int where 1 <= it <= 6
-
-test "the pages keep the rules when the lamb is nearly spent, and on until dawn" (
-  garden: RoomyGarden,
-  stitches: FewStitches,
-  seed: u64,
-  typed: List<Typed>,
-) {
-  set_time_limit(120s)
-  var game = Game.new(:tended(garden))
-  game.night = fixtures.unravelled(stitches, seed, game.night)
-  expect game.say("look").contains("  {stitches} on you")
-  game.play_and_check(typed.map(each_line => each_line.line))
-  _ = game.say("sleep")
-  expect_true_page(game.say("look"), game.night)
-}
-
 test "a lamb that's down to its last stitch can't run, but can knit" {
-  var game = Game.new(:tended(:nursery_row))
-  game.play_and_check(["w 2", "n", "e", "e", "e", "s", "w"])
-  expect game.night.stitches == 1
+  var game = TestGame()
+  play_and_check(edit game, ["w 2", "n", "e", "e", "e", "s", "w"])
+  expect game.night().stitches == 1
   expect game.say(each("w", "w 1"))
     == "That would spend your last stitch, and the last stitch is you."
 
-  game.play_and_check(["knit"])
-  expect game.night.stitches == 7
+  play_and_check(edit game, ["knit"])
+  expect game.night().stitches == 7
 }
