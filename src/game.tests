@@ -19,10 +19,13 @@ pub fn TestGame.respond(edit self, line: Str) -> Reply { @game.respond(line) }
 pub fn TestGame.say(edit self, line: Str) -> Text { printed(@respond(line)) }
 pub fn TestGame.say_all(edit self, lines: [Str]) -> List<Text> { lines.map(line => @say(line)) }
 
-// Types each move on the almanac's page, and returns the replies.
+// Asks for the almanac, and returns the line that lists its moves.
+pub fn TestGame.read_almanac(edit self) -> Text { @say("almanac").lines()[1].trim() }
+
+// Types each of the almanac's moves, and returns the replies.
 pub fn TestGame.follow_almanac(edit self) -> List<Text> {
-  page = @say("almanac")
-  @say_all(page.lines()[1].split(',').list())
+  way = @read_almanac()
+  @say_all(way.split(',').list())
 }
 
 // Every reply that the tests see comes through here, and has to fit the screen.

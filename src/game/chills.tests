@@ -68,6 +68,26 @@ test "a wild garden can be chilled, and the next one isn't" {
   expect game.say("next") == other.say("wild 38")
 }
 
+test "wild garden 1 follows a chilled Long Border, with its own blurb" {
+  set_time_limit(120s)
+  var game = TestGame(:tended(:long_border)), other = TestGame()
+  expect game.say("chill b1").contains("Chilled at b1.")
+  page = game.say("next")
+  expect page == other.say("wild 1")
+    and page.lines()[3].starts_with("│ Hardy. Sows itself freely. ")
+}
+
+test "the last garden keeps its chill when next is refused" {
+  set_time_limit(120s)
+  var game = TestGame()
+  dawn = game.say_all(["wild 999", "chill j1", "w 1", "s 2", "e 3", "n 4", "w 3", "sleep"])[7]
+  for text in ["YOU WIN", "╌ 4 of 7", "╌ 13 of 24 stitches"] { expect dawn.contains(text) }
+  expect dawn.ends_with("\nThat was the last garden. Type again, gardens or quit.")
+  expect game.say("next") == "Wild gardens are numbered 1 to 999."
+  page = game.say("again")
+  expect page.contains("Chilled at j1.") and page.contains("12 turns left")
+}
+
 test "a garden that's opened after a chill is unchilled" {
   var game = TestGame(:wild(37)), other = TestGame(:wild(37))
   expect game.say("chill k4").contains("Chilled")
@@ -82,6 +102,26 @@ test "a square that Frost took in the night can be chilled" {
   expect frost_on(pages[2]) == "a1 c1 k1"
     and printed_squares(pages[2])[fixtures.square("d4")] == " @ "
   expect pages[2].contains("24 on you + 0 on the ground") and pages[2].contains("12 turns left")
+}
+
+test "an almanac that waits and knits is the same after a chill that it outlasts" {
+  var game = TestGame()
+  for line in ["garden 4", "chill a1"] {
+    expect game.say(line).contains("THE TWO GATES")
+    expect game.read_almanac() == "w3, wait, wait, wait, wait, k3, e3"
+  }
+}
+
+test "a chill's new almanac lasts until another garden is opened" {
+  var game = TestGame()
+  _ = game.say("chill a5")
+  expect game.read_almanac() == "s3, e3, e3, n3, w5"
+  _ = game.follow_almanac()
+  dawn = game.say("sleep")
+  for text in ["YOU WIN", "╌ 3 of 3", "╌ 17 of 24 stitches"] { expect dawn.contains(text) }
+  expect game.read_almanac() == "s3, e3, e3, n3, w5"
+  _ = game.say("garden 1")
+  expect game.read_almanac() == "e3, e1, s2, w4, n1"
 }
 
 test "a chill that the old moves still win is allowed" {
@@ -134,6 +174,12 @@ test "chill needs a square that's bare at midnight" {
   expect game.say_all(["garden 6", "chill a6"])[1] == "That square isn't bare at midnight."
 }
 
+test "a stone away from the wall is refused for where it is, and frost beside it for what it is" {
+  var game = TestGame(:tended(:long_border))
+  expect game.say("chill i6") == "Name a square beside the wall, as in chill f1."
+  expect game.say("chill k4") == "That square isn't bare at midnight."
+}
+
 test "a chill with no sure way is refused for that, even if sleeping would win" {
   (garden, name) = each((Garden.tended(:nursery_row), "e7"), (:wild(30), "c1"), (:wild(444), "e1"))
   var game = TestGame(garden)
@@ -169,4 +215,12 @@ test "a chill that sleeping would win leaves the night, and the chill before it"
   expect pages[3] == sleep_would_win
   expect pages[4].contains("Chilled at c7.") and pages[4].contains("11 turns left")
   expect pages[6].contains("FROST WINS") and pages[6].contains(" Wild Garden 751, chilled at c7 │")
+}
+
+test "a chill that's refused at dawn leaves the chilled garden's last page" {
+  set_time_limit(120s)
+  var game = TestGame()
+  pages = game.say_all(["chill f1", "sleep", "chill a1", "look"])
+  expect pages[1].contains("FROST WINS") and pages[2] == "That square isn't bare at midnight."
+  expect pages[3].contains(" 0 turns left") and pages[3].contains("The Nursery Row, chilled at f1")
 }

@@ -3,6 +3,15 @@ import ../fixtures
 import ../game { TestGame }
 import ./checker { play_and_check }
 
+test "the news tells the lamb's move, and how many futures Frost weighed" {
+  var game = TestGame()
+  expect game.say("e 03").contains(
+    "\nYou run 3 east. You lose your tail.\nFrost weighs 1,776 futures, and spreads to b1.\n"
+  )
+  expect game.say_all(["garden 6", "wait"])[1]
+    .contains("\nYou keep still.\nFrost weighs 3,565 futures, and freezes the tomato at j4.\n")
+}
+
 test "knitting brings parts back" {
   var game = TestGame()
   _ = game.say("e")
