@@ -113,4 +113,4 @@ They start once a line has been read as a command, and stop before anything is d
 That text fits inside the packet's frame is checked each time that it's drawn, and the game stops if it doesn't. The tests draw every garden at midnight, so they'd catch a new name that's too long.
 
 ## The code
-src/night.stet has the rules, and is the place to start. src/frost.stet and src/raid.stet are Frost's mind, src/gardens.stet has the six layouts, and src/game.stet turns typed lines into printed ones. src/wild.stet lays out a wild garden by checking the drafts of src/draft.stet, and src/gift.stet tells it which are too easy. src/chill.stet chills a garden, src/scout.stet finds it a new almanac if it needs one, and src/slumber.stet tells whether sleeping would win it. src/promise.stet proves that it's safe to sleep, and src/blizzard.stet that every garden can be won.
+src/night.stet has the rules, and is the place to start. src/frost.stet and src/raid.stet are Frost's mind, src/gardens.stet has the six layouts, and src/game.stet turns typed lines into printed ones. src/wild.stet lays out a wild garden by checking the drafts of src/draft.stet, and src/gift.stet tells it which are too easy. src/chill.stet chills a garden, src/scout.stet finds it a new almanac if it needs one, and src/slumber.stet tells whether sleeping would win it. src/promise.stet proves that it's safe to sleep, and src/winnable.stet that every garden can be won.

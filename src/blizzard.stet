@@ -1,10 +1,10 @@
-// Why every garden can be won, whatever Frost does. The almanac's way is played against a
-// blizzard, which spreads every way at once, and the claims show that no Frost can do better. The
-// build does that for the first six, and the game does it for a wild garden.
+// The check that a way is sure to win, whatever Frost does. The way is played against a blizzard,
+// which spreads every way at once, and the claims show that no Frost can do better. Start at
+// `is_sure_to_win`, and then `weathers`. The build runs the check on the first six gardens, and the
+// game runs it on each wild garden that it lays out, and on each chill.
 import ./board { Direction, Square, square_count, touches }
 import ./commands { Order }
 import ./forecast { is_barred }
-import ./gardens { Garden, Tended }
 import ./layout { Ground }
 import ./night as rules { Night, is_allowed, is_lawful, seedlings_outside }
 
@@ -25,44 +25,6 @@ pub spec fn is_sure_to_win(night: Night, orders: [Order]) -> Bool {
     }
   }
 }
-
-pub proof fn every_tended_garden_can_be_won(garden: Tended) {
-  claim is_sure_to_win(garden.at_midnight(), almanac_orders(garden))
-
-  // This fails if an edit leaves a garden whose almanac doesn't outlast the blizzard.
-  prove winnable.size == Tended.all.size and winnable[Int(garden)].garden == garden
-
-  was_checked(winnable[Int(garden)])
-}
-
-// A wild garden is checked as it's laid out, and its type's claim carries that here. Nothing proves
-// that a draft ever passes, so the tests lay out all 999.
-pub proof fn every_garden_can_be_won(garden: Garden) {
-  claim if garden.at_midnight() returns midnight
-      and commands.orders_in(garden.almanac()) returns orders {
-    is_sure_to_win(midnight, orders)
-  }
-
-  if garden is :tended(tended) { every_tended_garden_can_be_won(tended) }
-}
-
-proof fn was_checked(checked: Winnable) {
-  claim is_sure_to_win(checked.garden.at_midnight(), almanac_orders(checked.garden))
-}
-
-// A proof sees a constant's value, but not how it was worked out. So this type's claim carries what
-// `check` found.
-type Winnable { garden: Tended }
-  claim is_sure_to_win(@garden.at_midnight(), almanac_orders(@garden))
-
-const winnable: List<Winnable> = Tended.all.filter_map(garden => check(garden))
-
-fn check(garden: Tended) -> Winnable? {
-  night = garden.at_midnight()
-  if weathers(night, night.frost, almanac_orders(garden)) { Winnable { garden } } else { none }
-}
-
-fn almanac_orders(garden: Tended) -> List<Order> { commands.orders_in(garden.almanac) }
 
 // The nights differ only in their frost, and the first one's is all within the blizzard.
 spec fn is_covered(night: Night, sample: Night, blizzard: Blizzard) -> Bool {

@@ -1,7 +1,5 @@
 import ./fixtures { night_in }
 
-expect winnable.map(checked => checked.garden) == Tended.all
-
 fn is_weathered(plan: Str, orders: [Order]) -> Bool {
   night = night_in(plan)
   weathers(night, night.frost, orders)

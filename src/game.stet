@@ -14,6 +14,7 @@ import ./paper
 import ./promise
 import ./slumber { is_won_asleep }
 import ./sowing
+import ./winnable
 
 const screen_width = 80
 const no_such_garden = "Gardens are numbered 1 to 6. Type gardens to see them, or wild for more."
@@ -55,7 +56,7 @@ pub proof fn every_game_can_be_won(game: Game) {
     blizzard.is_sure_to_win(midnight, orders)
   }
 
-  blizzard.every_garden_can_be_won(game.garden)
+  winnable.every_garden_can_be_won(game.garden)
 }
 
 pub fn Game.opening(self) -> List<Text> { rules() + @view([]) }

@@ -7,7 +7,7 @@ import ./wild
 pub type Garden = tended(Tended) | wild(WildNumber)
 
 // `almanac` is a way to win, as the player would type it, after which the lamb can sleep.
-// src/blizzard.stet proves that it wins whatever Frost does.
+// src/winnable.stet proves that it wins whatever Frost does.
 pub table Tended | title: Str        | blurb: Str                      | almanac: Str {
   nursery_row    | "The Nursery Row" | "An easy sort for beginners."   | "e3 e1 s2 w4 n1"
   cross_walls    | "The Cross Walls" | "Does well against old stone."  | "n2 n3 w2 s1 w2 s1 s1"

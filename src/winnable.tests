@@ -1,0 +1,1 @@
+expect winnable.map(checked => checked.garden) == Tended.all
