@@ -2,20 +2,20 @@
 // almanac too, and is refused if there's none to be had. It's also refused if sleeping would win.
 import ./blizzard
 import ./board { Square, square_count }
-import ./commands
+import ./commands { Order }
 import ./gardens { Garden }
 import ./layout { Layout }
 import ./night { Night }
 import ./scout
 import ./slumber { is_won_asleep }
 
-// `almanac` is a way to win, as the player would type it, after which the lamb can sleep.
+// `almanac` is a way to win, after which the lamb can sleep.
 pub type Chill {
   pub readonly square: Square,
   pub readonly layout: Layout,
-  pub readonly almanac: Text,
+  pub readonly almanac: List<Order>,
 }
-  claim blizzard.is_sure_to_win(Night.new(@layout), commands.orders_in(@almanac))
+  claim blizzard.is_sure_to_win(Night.new(@layout), @almanac)
 
 pub table Refusal | message: Str {
   not_beside_wall | "Name a square beside the wall, as in chill f1."
@@ -77,16 +77,14 @@ pub fn Chill.new(garden: Garden, square: Square) -> Chill {
 }
 
 // The garden's own almanac comes first, since it may knit or wait, and the scout never does.
-fn with_sure_way(square: Square, layout: Layout, own_almanac: Str) -> Chill {
+fn with_sure_way(square: Square, layout: Layout, own_almanac: [Order]) -> Chill {
   if check(square, layout, own_almanac) is some(chill) { return chill }
   way = scout.find_way(Night.new(layout)) else fail Refusal.no_sure_way
   check(square, layout, way) else panic("the scout's way outlasts the blizzard")
 }
 
-fn check(square: Square, layout: Layout, almanac: Str) -> Chill? {
-  if not blizzard.weathers(Night.new(layout), layout.frost, commands.orders_in(almanac)) {
-    return none
-  }
+fn check(square: Square, layout: Layout, almanac: [Order]) -> Chill? {
+  if not blizzard.weathers(Night.new(layout), layout.frost, almanac) { return none }
 
   Chill { square, layout, almanac }
 }

@@ -1,5 +1,5 @@
 import ./board { square_count }
-import ./fixtures { plan_of, sample_gardens, square, wins_by_waiting }
+import ./fixtures { orders_in, plan_of, sample_gardens, square, wins_by_waiting }
 
 fn outcome(garden: Garden, at: Square) -> Text {
   chill = Chill(garden, at) catch reason { return reason.name }
@@ -12,9 +12,9 @@ fn plan_at_midnight(garden: Garden) -> Text {
 }
 
 test "a chill keeps the garden's almanac only if that's still sure to win" {
-  expect Chill(:tended(:nursery_row), square("f1")).almanac == "e3 e1 s2 w4 n1"
-  expect Chill(:tended(:two_gates), square("a1")).almanac == "w3 z z z z k3 e3"
-  expect Chill(:tended(:nursery_row), square("a5")).almanac == "s3 e3 e3 n3 w5"
+  expect Chill(:tended(:nursery_row), square("f1")).almanac == orders_in("e3 e1 s2 w4 n1")
+  expect Chill(:tended(:two_gates), square("a1")).almanac == orders_in("w3 z z z z k3 e3")
+  expect Chill(:tended(:nursery_row), square("a5")).almanac == orders_in("s3 e3 e3 n3 w5")
 }
 
 test "a chill that leaves no sure way to win is refused" {

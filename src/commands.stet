@@ -58,11 +58,15 @@ pub fn parse(line: Str) -> Command? {
   }
 }
 
-pub fn orders_in(almanac: Str) -> List<Order> {
-  almanac.words().map(word => {
-    some(:order(order)) = parse(word) else panic("the almanac only has orders")
-    order
-  })
+// Writes the order as the player would type it, so that `parse` reads it back.
+pub fn Order.spelling(self) -> Text {
+  match self {
+    :go(direction, some(distance)) => "{direction.name[..1]}{distance}"
+    :go(direction, none) => direction.name[..1]
+    :knit(some(distance)) => "k{distance}"
+    :knit(none) => "k"
+    :wait => "wait"
+  }
 }
 
 // The lamb's wool lies behind it in a straight line this way, for at least this many squares.

@@ -57,6 +57,10 @@ test "chill takes one square, in either case" {
   expect parse(each("chilly", "chillf1", "chilled f1")) is none
 }
 
+test "an order's spelling is read back as that order" (order: Order) {
+  expect parse(order.spelling()) == :order(order)
+}
+
 test "no line makes the parser panic" (line: Text) { _ = parse(line) }
 
 fn move_for(line: Str, night: Night) -> Move {

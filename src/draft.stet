@@ -3,6 +3,7 @@
 import random { Rng }
 import ./blizzard { Blizzard }
 import ./board { Direction, Square, square_count }
+import ./commands { Order }
 import ./forecast
 import ./grades { Grade }
 import ./layout { Ground, Layout }
@@ -17,11 +18,11 @@ const nearest_seedling = 3
 const fewest_runs = 5
 const most_runs = 7
 
-// `almanac` is a way to win, as the player would type it.
-pub data Draft { layout: Layout, almanac: Text }
+// `almanac` is the way that should win it.
+pub data Draft { layout: Layout, almanac: List<Order> }
 
-// The runs as they'd be typed, the wool that they lay, and where the blizzard has got to by dawn.
-data Ramble { words: List<Text>, strand: List<Square>, reached: Blizzard }
+// The runs, the wool that they lay, and where the blizzard has got to by dawn.
+data Ramble { runs: List<Order>, strand: List<Square>, reached: Blizzard }
 
 // Returns none if the lamb happened to shelter too little, as it mostly does.
 pub fn of(grade: Grade, edit rng: Rng) -> Draft? {
@@ -30,7 +31,7 @@ pub fn of(grade: Grade, edit rng: Rng) -> Draft? {
   beds = try choose_beds(plot, way, grade.seedlings, edit rng)
   var ground = plot.ground
   for index, plant in rng.sample(Plant.all, beds.size) { ground[beds[index]] = :seedling(plant) }
-  Draft { layout: Layout { ..plot, ground }, almanac: way.words.join(" ") }
+  Draft { layout: Layout { ..plot, ground }, almanac: way.runs }
 }
 
 // Places the frost, the stones and the peg.
@@ -48,7 +49,7 @@ fn bare_plot(grade: Grade, edit rng: Rng) -> Layout {
 // loop, but not always, or too many gardens would share an almanac. Returns none if it's soon
 // stuck.
 fn ramble(plot: Layout, edit rng: Rng) -> Ramble? {
-  var night = Night.new(plot), reached = plot.frost, words = List<Text>(), heading = rng.below(4)
+  var night = Night.new(plot), reached = plot.frost, runs = List<Order>(), heading = rng.below(4)
   var is_clockwise = rng.below(2) == 0
   for _ in 0..between(fewest_runs, most_runs, edit rng) {
     direction = Direction.all[heading]
@@ -58,7 +59,7 @@ fn ramble(plot: Layout, edit rng: Rng) -> Ramble? {
     // Long runs make roomier loops, so this takes the longer of two.
     distance = max(between(1, room, edit rng), between(1, room, edit rng))
     moved = night.after_move(:run(direction, distance)) catch _ { panic("the way is clear") }
-    words.push("{direction.name[..1]}{distance}")
+    runs.push(:go(direction, distance))
     reached = blizzard.spread(reached, moved)
     night = moved.after_spread(moved.frost_choices().first())
 
@@ -69,9 +70,9 @@ fn ramble(plot: Layout, edit rng: Rng) -> Ramble? {
     }
   }
 
-  if words.size < fewest_runs { return none }
+  if runs.size < fewest_runs { return none }
   for _ in 0..night.turns_left { reached = blizzard.spread(reached, night) }
-  Ramble { words, strand: night.strand, reached }
+  Ramble { runs, strand: night.strand, reached }
 }
 
 // Chooses a square for each seedling. Enough to win are sheltered, and the rest may be anywhere.

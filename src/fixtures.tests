@@ -1,6 +1,7 @@
 // Helpers that several test files share.
 import random
 import ./board
+import ./commands { Order }
 import ./forecast
 import ./frost
 import ./gardens { Garden, Tended }
@@ -40,6 +41,14 @@ pub fn night_in(corner: Str) -> Night { Night.new(layout_in(corner)) }
 pub fn night_in_the_open() -> Night { night_in("@..........\n" + "...........\n".repeat(6)) }
 
 pub fn square(name: Str) -> board.Square { (name[1] - '1') * board.width + (name[0] - 'a') }
+
+// Reads a way that a test has written out, such as "e3 z k1".
+pub fn orders_in(way: Str) -> List<Order> {
+  way.words().map(word => {
+    some(:order(order)) = commands.parse(word) else panic("not an order")
+    order
+  })
+}
 
 // Frost answers each move with the first square that it may take.
 pub fn night_after(start: Night, moves: [Move]) -> Night {

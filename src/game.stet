@@ -41,7 +41,7 @@ pub fn Game.new(garden: Garden, chill: Chill? = none) -> Game {
   Game { garden, chill, night }
 }
 
-fn Game.almanac(self) -> Text {
+fn Game.almanac(self) -> List<Order> {
   if @chill is some(chill) { chill.almanac } else { @garden.almanac() }
 }
 
@@ -51,8 +51,7 @@ spec fn midnight_of(game: Game) -> Night {
 
 // Chilled or not, the night that `again` starts is won by the way that `almanac` gives.
 pub proof fn every_game_can_be_won(game: Game) {
-  claim if midnight_of(game) returns midnight
-      and commands.orders_in(game.almanac()) returns orders {
+  claim if midnight_of(game) returns midnight and game.almanac() returns orders {
     blizzard.is_sure_to_win(midnight, orders)
   }
 

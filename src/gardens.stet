@@ -1,21 +1,38 @@
 // The gardens: six that were laid out by hand, from the easiest to the hardest, and the wild ones.
+import ./commands { Order }
 import ./grades { Grade, WildNumber }
 import ./layout
-import ./night { Night }
+import ./night { Distance, Night }
 import ./wild
 
 pub type Garden = tended(Tended) | wild(WildNumber)
 
-// `almanac` is a way to win, as the player would type it, after which the lamb can sleep.
-// src/winnable.stet proves that it wins whatever Frost does.
-pub table Tended | title: Str        | blurb: Str                      | almanac: Str {
-  nursery_row    | "The Nursery Row" | "An easy sort for beginners."   | "e3 e1 s2 w4 n1"
-  cross_walls    | "The Cross Walls" | "Does well against old stone."  | "n2 n3 w2 s1 w2 s1 s1"
-  four_winds     | "The Four Winds"  | "Quick to bolt. Do not dawdle." | "s3 s3 w4 n4 e3"
-  two_gates      | "The Two Gates"   | "May be lifted and replanted."  | "w3 z z z z k3 e3"
-  sundial        | "The Sundial"     | "Allow plenty of room."         | "n3 e3 e4 s3 w5 n2"
-  long_border    | "The Long Border" | "A heavy feeder. Takes it all." | "e3 s2 w3 w2 s2 e5"
+pub table Tended | title: Str        | blurb: Str {
+  nursery_row    | "The Nursery Row" | "An easy sort for beginners."
+  cross_walls    | "The Cross Walls" | "Does well against old stone."
+  four_winds     | "The Four Winds"  | "Quick to bolt. Do not dawdle."
+  two_gates      | "The Two Gates"   | "May be lifted and replanted."
+  sundial        | "The Sundial"     | "Allow plenty of room."
+  long_border    | "The Long Border" | "A heavy feeder. Takes it all."
 }
+
+// A way to win, after which the lamb can sleep. src/winnable.stet proves that it wins whatever
+// Frost does.
+pub fn Tended.almanac(self) -> List<Order> {
+  match self {
+    :nursery_row => [east(3), east(1), south(2), west(4), north(1)]
+    :cross_walls => [north(2), north(3), west(2), south(1), west(2), south(1), south(1)]
+    :four_winds => [south(3), south(3), west(4), north(4), east(3)]
+    :two_gates => [west(3), :wait, :wait, :wait, :wait, :knit(3), east(3)]
+    :sundial => [north(3), east(3), east(4), south(3), west(5), north(2)]
+    :long_border => [east(3), south(2), west(3), west(2), south(2), east(5)]
+  }
+}
+
+fn north(distance: Distance) -> Order { :go(:north, distance) }
+fn east(distance: Distance) -> Order { :go(:east, distance) }
+fn south(distance: Distance) -> Order { :go(:south, distance) }
+fn west(distance: Distance) -> Order { :go(:west, distance) }
 
 // layout.parse says what the marks mean.
 fn Tended.plan(self) -> Str {
@@ -88,9 +105,9 @@ pub fn Garden.at_midnight(self) -> Night {
   }
 }
 
-pub fn Garden.almanac(self) -> Text {
+pub fn Garden.almanac(self) -> List<Order> {
   match self {
-    :tended(tended) => tended.almanac
+    :tended(tended) => tended.almanac()
     :wild(number) => wild.lay_out(number).almanac
   }
 }

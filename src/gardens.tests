@@ -1,17 +1,12 @@
 import ./board
 import ./chill { Chill }
-import ./commands
-import ./fixtures { after_turn, sample_gardens, wins_by_waiting }
+import ./fixtures { after_turn, orders_in, sample_gardens, wins_by_waiting }
 import ./night { Move }
 
 // Plays the orders against the real Frost, and then waits for dawn.
-fn is_won_by(midnight: Night, orders: Str) -> Bool {
+fn is_won_by(midnight: Night, orders: [Order]) -> Bool {
   var night = midnight
-  for word in orders.words() {
-    some(:order(order)) = commands.parse(word) else panic("not an order")
-    night = after_turn(night, order.to_move(night))
-  }
-
+  for order in orders { night = after_turn(night, order.to_move(night)) }
   wins_by_waiting(night)
 }
 
@@ -66,17 +61,15 @@ fn blizzard(edit plan: List<List<u8>>, wool: [(Int, Int)]) {
 
 fn letters_in(plan: [List<u8>]) -> Int { plan.sum(row => row.count(mark => mark.is_letter())) }
 
-fn expect_sure_win(written: Str, almanac: Str) {
+fn expect_sure_win(written: Str, almanac: [Order]) {
   var plan = written.lines().map(row => copy row.bytes)
   seedlings = letters_in(plan)
 
   // The lamb's moves come from a night with no frost, and the blizzard must never be in their way.
   var calm = Night.new(layout.parse(written.replace("*", ".")))
-  words = almanac.words().list()
   for turn in 0..12 {
-    word = words.get(turn) else "z"
-    expect word == "z" or word[word.size - 1].is_digit()  // So frost can't change what it means.
-    some(:order(order)) = commands.parse(word) else panic("not an order")
+    order = almanac.get(turn) else :wait
+    expect order is not :go(_, none) | :knit(none)  // So frost can't change what it means.
     calm = calm.after_move(order.to_move(calm)).after_spread(none)
     wool = calm.strand.map(square => (square % board.width, square / board.width))
     expect wool.all(((x, y)) => plan[y][x] != '*')
@@ -88,7 +81,7 @@ fn expect_sure_win(written: Str, almanac: Str) {
 
 test "the almanac's way wins each of the six gardens, whatever Frost does" {
   garden = each(Tended.all)
-  expect_sure_win(garden.plan(), garden.almanac)
+  expect_sure_win(garden.plan(), garden.almanac())
 }
 
 test "the almanac's way wins every wild garden, whatever Frost does" {
@@ -96,7 +89,7 @@ test "the almanac's way wins every wild garden, whatever Frost does" {
   for number in 1..=999 {
     garden = wild.lay_out(number)
     expect_sure_win(fixtures.plan_of(garden.layout), garden.almanac)
-    expect garden.almanac.words().count() < 12  // So there's some night left to sleep through.
+    expect garden.almanac.size < 12  // So there's some night left to sleep through.
   }
 }
 
@@ -127,6 +120,6 @@ test "Frost doesn't waste the night wandering" {
     D...PBMS...
     ...........
     """)
-  expect not is_won_by(Night.new(border), "e3 e1 s1")
-  expect not is_won_by(Tended.nursery_row.at_midnight(), "s1 w1 n2")
+  expect not is_won_by(Night.new(border), orders_in("e3 e1 s1"))
+  expect not is_won_by(Tended.nursery_row.at_midnight(), orders_in("s1 w1 n2"))
 }

@@ -1,4 +1,5 @@
 // The printed rules, and the other pages that the player can ask for.
+import ./commands { Order }
 import ./gardens { Garden, Tended }
 import ./grades { Grade }
 import ./paper
@@ -50,9 +51,9 @@ pub fn grade_list() -> List<Text> {
   lines
 }
 
-pub fn almanac(way: Str) -> List<Text> {
+pub fn almanac(way: [Order]) -> List<Text> {
   [
     "The almanac says: from midnight, type these a line at a time, and then sleep.",
-    "  {way.replace(" ", ", ").replace("z", "wait")}",
+    "  {way.map(order => order.spelling()).join(", ")}",
   ]
 }

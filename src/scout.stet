@@ -1,22 +1,23 @@
 // Looks for a way to win a garden that wasn't laid out round one.
 import ./blizzard { Blizzard }
 import ./board { Direction, Square }
+import ./commands { Order }
 import ./night { Night }
 
-// The runs so far as they'd be typed, a sample night after them, and where the blizzard has got to.
-data Trail { words: List<Text>, night: Night, reached: Blizzard } where night.to_move is :lamb
+// The runs so far, a sample night after them, and where the blizzard has got to.
+data Trail { runs: List<Order>, night: Night, reached: Blizzard } where night.to_move is :lamb
 
-// Returns the fewest runs that outlast the blizzard, as the player would type them. It tries every
-// series of runs, but never knits or waits.
-pub fn find_way(midnight: Night) -> Text? {
+// Returns the fewest runs that outlast the blizzard. It tries every series of runs, but never
+// knits or waits.
+pub fn find_way(midnight: Night) -> List<Order>? {
   require midnight.to_move is :lamb
 
-  var trails = Deque.of([Trail { words: [], night: midnight, reached: midnight.frost }])
+  var trails = Deque.of([Trail { runs: [], night: midnight, reached: midnight.frost }])
   var laid = Set<List<Square>>()
   while trails.pop_front() is some(trail) {
     night = trail.night
     if blizzard.spared(night.ground, trail.reached) < night.survivors_needed() { continue }
-    if blizzard.weathers(night, trail.reached, []) { return trail.words.join(" ") }
+    if blizzard.weathers(night, trail.reached, []) { return trail.runs }
     if night.is_dawn() { continue }
 
     for direction in Direction.all {
@@ -26,7 +27,7 @@ pub fn find_way(midnight: Night) -> Text? {
         // Shorter trails come first, and laying the same wool later can't do better.
         if not laid.add(moved.strand) { continue }
         trails.push_back(Trail {
-          words: trail.words + ["{direction.name[..1]}{distance}"],
+          runs: trail.runs + [Order.go(direction, distance)],
           night: moved.after_spread(moved.frost_choices().first()),
           reached: blizzard.spread(trail.reached, moved),
         })

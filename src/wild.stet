@@ -3,16 +3,16 @@
 import random
 import ./blizzard
 import ./board { Direction }
-import ./commands
+import ./commands { Order }
 import ./draft { Draft }
 import ./gift
 import ./grades { Grade, WildNumber }
 import ./layout { Layout }
 import ./night { Night }
 
-// `almanac` is a way to win, as the player would type it, after which the lamb can sleep.
-pub type WildGarden { pub readonly layout: Layout, pub readonly almanac: Text }
-  claim blizzard.is_sure_to_win(Night.new(@layout), commands.orders_in(@almanac))
+// `almanac` is a way to win, after which the lamb can sleep.
+pub type WildGarden { pub readonly layout: Layout, pub readonly almanac: List<Order> }
+  claim blizzard.is_sure_to_win(Night.new(@layout), @almanac)
   claim gift.stays_unsafe(Night.new(@layout), 2)
 
 // For these numbers, the first garden that passes the checks is still won by one move and sleep, so
@@ -41,7 +41,7 @@ fn check(drafted: Draft) -> WildGarden? {
   if Direction.all.count(direction => midnight.longest_run(direction) > 0) < 2 { return none }
 
   // The almanac wins, and doesn't go on after it has won.
-  orders = commands.orders_in(drafted.almanac)
+  orders = drafted.almanac
   if not blizzard.weathers(midnight, midnight.frost, orders) { return none }
   if blizzard.weathers(midnight, midnight.frost, orders[..orders.size - 1]) { return none }
 

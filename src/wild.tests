@@ -4,7 +4,7 @@ import ./board { square_count }
 import ./fixtures { after_turn, expect_fair_midnight, layout_in, wins_by_waiting }
 
 fn passes(plan: Str, almanac: Str) -> Bool {
-  check(Draft { layout: layout_in(plan), almanac }) is not none
+  check(Draft { layout: layout_in(plan), almanac: fixtures.orders_in(almanac) }) is not none
 }
 
 test "a draft has to pass every check" {
@@ -36,7 +36,7 @@ fn outline(garden: Layout, flips_columns: Bool, flips_rows: Bool) -> Text {
 
 test "all 999 wild gardens keep the rules for midnight, and they differ" {
   set_time_limit(300s)
-  var outlines = Set<Text>(), sharing = Map<Text, Int>()
+  var outlines = Set<Text>(), sharing = Map<List<Order>, Int>()
   for number in 1..=999 {
     garden = lay_out(number)
     (seedlings, frosts) = if number <= 333 {
@@ -70,7 +70,8 @@ test "every number gives the garden that it always has" {
   var checksum: u32 = 0
   for number in 1..=999 {
     garden = lay_out(number)
-    checksum = crc.crc32(checksum, fixtures.plan_of(garden.layout) + garden.almanac)
+    way = garden.almanac.map(order => order.spelling()).join(" ")
+    checksum = crc.crc32(checksum, fixtures.plan_of(garden.layout) + way)
   }
 
   expect checksum == 499_323_596

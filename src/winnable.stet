@@ -1,11 +1,10 @@
 // Why every unchilled garden can be won, whatever Frost does: its almanac has passed the check in
 // src/blizzard.stet.
 import ./blizzard { is_sure_to_win, weathers }
-import ./commands { Order }
 import ./gardens { Garden, Tended }
 
 pub proof fn every_tended_garden_can_be_won(garden: Tended) {
-  claim is_sure_to_win(garden.at_midnight(), almanac_orders(garden))
+  claim is_sure_to_win(garden.at_midnight(), garden.almanac())
 
   // This fails if an edit leaves a garden whose almanac doesn't outlast the blizzard.
   prove winnable.size == Tended.all.size and winnable[Int(garden)].garden == garden
@@ -16,8 +15,7 @@ pub proof fn every_tended_garden_can_be_won(garden: Tended) {
 // A wild garden is checked as it's laid out, and its type's claim carries that here. Nothing proves
 // that a draft ever passes, so the tests lay out all 999.
 pub proof fn every_garden_can_be_won(garden: Garden) {
-  claim if garden.at_midnight() returns midnight
-      and commands.orders_in(garden.almanac()) returns orders {
+  claim if garden.at_midnight() returns midnight and garden.almanac() returns orders {
     is_sure_to_win(midnight, orders)
   }
 
@@ -25,19 +23,17 @@ pub proof fn every_garden_can_be_won(garden: Garden) {
 }
 
 proof fn was_checked(checked: Winnable) {
-  claim is_sure_to_win(checked.garden.at_midnight(), almanac_orders(checked.garden))
+  claim is_sure_to_win(checked.garden.at_midnight(), checked.garden.almanac())
 }
 
 // A proof sees a constant's value, but not how it was worked out. So this type's claim carries what
 // `check` found.
 type Winnable { garden: Tended }
-  claim is_sure_to_win(@garden.at_midnight(), almanac_orders(@garden))
+  claim is_sure_to_win(@garden.at_midnight(), @garden.almanac())
 
 const winnable: List<Winnable> = Tended.all.filter_map(garden => check(garden))
 
 fn check(garden: Tended) -> Winnable? {
   night = garden.at_midnight()
-  if weathers(night, night.frost, almanac_orders(garden)) { Winnable { garden } } else { none }
+  if weathers(night, night.frost, garden.almanac()) { Winnable { garden } } else { none }
 }
-
-fn almanac_orders(garden: Tended) -> List<Order> { commands.orders_in(garden.almanac) }

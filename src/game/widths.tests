@@ -1,4 +1,5 @@
 // No line is wider than 80 columns. A TestGame checks that of every reply, even one that's dropped.
+import ../commands { Order }
 import ../fixtures
 import ../game { TestGame }
 import ../gardens { Garden }
@@ -36,12 +37,11 @@ test "the reply to any move, by a lamb of any size, fits in 80 columns" {
 }
 
 // Plays a night through, and keeps the game as it stands each time that it has a new prompt.
-fn stages_of(garden: Garden, way: Str) -> List<TestGame> {
+fn stages_of(garden: Garden, way: [Order]) -> List<TestGame> {
   var game = TestGame(garden)
   var stages: List<TestGame> = [game]
-  words = way.words().list()
   for turn in 0..12 {
-    _ = game.say(words.get(turn) else "wait")
+    _ = game.say(way.get(turn)?.spelling() else "wait")
     if stages.all(stage => stage.prompt() != game.prompt()) { stages.push(game) }
   }
 
@@ -51,7 +51,7 @@ fn stages_of(garden: Garden, way: Str) -> List<TestGame> {
 test "the reply to any command, at any stage of a night won or lost, fits in 80 columns" {
   set_time_limit(120s)
   garden = each(fixtures.sample_gardens)
-  stages = stages_of(garden, each(garden.almanac(), ""))
+  stages = stages_of(garden, each(garden.almanac(), []))
   expect stages[stages.size - 1].night().is_dawn()
   for stage in stages {
     for word in "n e s w knit wait sleep look help almanac again next garden wild quit baa".words() {
