@@ -72,8 +72,16 @@ pub fn weathers(sample: Night, blizzard: Blizzard, orders: [Order]) -> Bool {
     moves_alike(night, sample, blizzard, order, moved)
   }
 
-  next = moved.after_spread(moved.frost_choices().first())
-  weathers(next, spread(blizzard, moved), orders[min(1, orders.size)..])
+  weathers(after_any_spread(moved), spread(blizzard, moved), orders[min(1, orders.size)..])
+}
+
+// Ends a sample night's turn, which takes a lawful spread. Any will do, since the sample only keeps
+// track of the wool and the turns. Whichever square Frost takes is within the blizzard, and the
+// lamb keeps clear of that, so the sample's own frost is never what stops it.
+pub fn after_any_spread(moved: Night) -> Night {
+  proved require moved.to_move is :frost
+
+  moved.after_spread(moved.frost_choices().first())
 }
 
 proof fn moves_alike(night: Night, sample: Night, blizzard: Blizzard, order: Order, moved: Night) {
@@ -125,13 +133,4 @@ pub fn spared(ground: [Ground; square_count], blizzard: Blizzard) -> Int {
   }
 
   count
-}
-
-// The farthest that the lamb can run this way without meeting the blizzard.
-pub fn room_to_run(night: Night, direction: Direction, reached: Blizzard) -> Int {
-  step = direction.east_step + direction.south_step * board.width
-  longest = night.longest_run(direction)
-  var room = 0
-  while room < longest and not reached[night.lamb() + step * (room + 1)] { room += 1 }
-  room
 }

@@ -17,11 +17,3 @@ test "a way isn't sure if it only works when Frost goes elsewhere" {
   // The sample's Frost takes a1 first, and so leaves the gate at c1 free.
   expect not is_weathered(".*.P\n##@#", [:wait, :go(:north, 1)])
 }
-
-test "the lamb stops short of the blizzard, and of whatever is in its way" {
-  var reached = [false; square_count]
-  expect room_to_run(night_in("@...."), :east, reached) == 3
-  expect room_to_run(night_in("@.."), :east, reached) == 2
-  reached[fixtures.square("c1")] = true
-  expect room_to_run(night_in("@...."), :east, reached) == 1
-}

@@ -1,7 +1,6 @@
 // Drafts a garden at random. The way to win comes first, and the seedlings are then planted in its
 // shelter. A draft is only a proposal, which src/wild.stet checks.
 import random { Rng }
-import ./blizzard { Blizzard }
 import ./board { Direction, Square, square_count }
 import ./commands { Order }
 import ./forecast
@@ -9,6 +8,7 @@ import ./grades { Grade }
 import ./layout { Ground, Layout }
 import ./night { Night }
 import ./plants { Plant }
+import ./trail { Trail }
 
 const fewest_stones = 2
 const most_stones = 8
@@ -20,9 +20,6 @@ const most_runs = 7
 
 // `almanac` is the way that should win it.
 pub data Draft { layout: Layout, almanac: List<Order> }
-
-// The runs, the wool that they lay, and where the blizzard has got to by dawn.
-data Ramble { runs: List<Order>, strand: List<Square>, reached: Blizzard }
 
 // Returns none if the lamb happened to shelter too little, as it mostly does.
 pub fn of(grade: Grade, edit rng: Rng) -> Draft? {
@@ -48,43 +45,39 @@ fn bare_plot(grade: Grade, edit rng: Rng) -> Layout {
 // Runs the lamb ahead of the blizzard. It mostly turns the same way, so that it tends to make a
 // loop, but not always, or too many gardens would share an almanac. Returns none if it's soon
 // stuck.
-fn ramble(plot: Layout, edit rng: Rng) -> Ramble? {
-  var night = Night.new(plot), reached = plot.frost, runs = List<Order>(), heading = rng.below(4)
+fn ramble(plot: Layout, edit rng: Rng) -> Trail? {
+  var trail = Trail(Night.new(plot)), heading = rng.below(4)
   var is_clockwise = rng.below(2) == 0
   for _ in 0..between(fewest_runs, most_runs, edit rng) {
     direction = Direction.all[heading]
-    room = blizzard.room_to_run(night, direction, reached)
+    room = trail.room_to_run(direction)
     if room == 0 { break }
 
     // Long runs make roomier loops, so this takes the longer of two.
     distance = max(between(1, room, edit rng), between(1, room, edit rng))
-    moved = night.after_move(:run(direction, distance)) catch _ { panic("the way is clear") }
-    runs.push(:go(direction, distance))
-    reached = blizzard.spread(reached, moved)
-    night = moved.after_spread(moved.frost_choices().first())
+    trail.run(direction, distance)
 
     // Going straight on after stopping short would waste a turn.
-    if distance < room or rng.below(3) > 0 or blizzard.room_to_run(night, direction, reached) == 0 {
+    if distance < room or rng.below(3) > 0 or trail.room_to_run(direction) == 0 {
       if rng.below(4) == 0 { is_clockwise = not is_clockwise }
       heading = (heading + if is_clockwise { 1 } else { 3 }) % 4
     }
   }
 
-  if runs.size < fewest_runs { return none }
-  for _ in 0..night.turns_left { reached = blizzard.spread(reached, night) }
-  Ramble { runs, strand: night.strand, reached }
+  if trail.runs.size < fewest_runs { none } else { trail }
 }
 
 // Chooses a square for each seedling. Enough to win are sheltered, and the rest may be anywhere.
-fn choose_beds(plot: Layout, way: Ramble, seedlings: Size, edit rng: Rng) -> List<Square>? {
+fn choose_beds(plot: Layout, way: Trail, seedlings: Size, edit rng: Rng) -> List<Square>? {
   spreads = forecast.of(Night.new(plot))
   open = squares_where(
     square => spreads[square] is some(away)
       and away >= nearest_seedling
-      and not way.strand.has(square)
+      and not way.night.strand.has(square)
   )
   needed = seedlings / 2 + 1
-  sheltered = rng.sample(open.filter(square => not way.reached[square]), needed)
+  reached = way.reached_by_dawn()
+  sheltered = rng.sample(open.filter(square => not reached[square]), needed)
   if sheltered.size < needed or open.size < seedlings { return none }
   sheltered + rng.sample(open.filter(square => not sheltered.has(square)), seedlings - needed)
 }

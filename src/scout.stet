@@ -1,18 +1,16 @@
 // Looks for a way to win a garden that wasn't laid out round one.
-import ./blizzard { Blizzard }
+import ./blizzard
 import ./board { Direction, Square }
 import ./commands { Order }
 import ./night { Night }
-
-// The runs so far, a sample night after them, and where the blizzard has got to.
-data Trail { runs: List<Order>, night: Night, reached: Blizzard } where night.to_move is :lamb
+import ./trail { Trail }
 
 // Returns the fewest runs that outlast the blizzard. It tries every series of runs, but never
 // knits or waits.
 pub fn find_way(midnight: Night) -> List<Order>? {
   require midnight.to_move is :lamb
 
-  var trails = Deque.of([Trail { runs: [], night: midnight, reached: midnight.frost }])
+  var trails = Deque.of([Trail(midnight)])
   var laid = Set<List<Square>>()
   while trails.pop_front() is some(trail) {
     night = trail.night
@@ -21,16 +19,12 @@ pub fn find_way(midnight: Night) -> List<Order>? {
     if night.is_dawn() { continue }
 
     for direction in Direction.all {
-      for distance in reverse 1..=blizzard.room_to_run(night, direction, trail.reached) {
-        moved = night.after_move(:run(direction, distance)) catch _ { panic("the way is clear") }
-
+      for distance in reverse 1..=trail.room_to_run(direction) {
         // Shorter trails come first, and laying the same wool later can't do better.
-        if not laid.add(moved.strand) { continue }
-        trails.push_back(Trail {
-          runs: trail.runs + [Order.go(direction, distance)],
-          night: moved.after_spread(moved.frost_choices().first()),
-          reached: blizzard.spread(trail.reached, moved),
-        })
+        if not laid.add(trail.strand_after(direction, distance)) { continue }
+        var longer = trail
+        longer.run(direction, distance)
+        trails.push_back(longer)
       }
     }
   }
