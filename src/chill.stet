@@ -1,21 +1,9 @@
 // Chills a garden with one more square of frost. Every garden can be won, so a chill needs an
 // almanac too, and is refused if there's none to be had. It's also refused if sleeping would win.
-import ./blizzard
-import ./board { Square, square_count }
-import ./commands { Order }
-import ./gardens { Garden }
-import ./layout { Layout }
-import ./night { Night }
+part of plot
+
 import ./scout
 import ./slumber { is_won_asleep }
-
-// `almanac` is a way to win, after which the lamb can sleep.
-pub type Chill {
-  pub readonly square: Square,
-  pub readonly layout: Layout,
-  pub readonly almanac: List<Order>,
-}
-  claim blizzard.is_sure_to_win(Night.new(@layout), @almanac)
 
 pub table Refusal | message: Str {
   not_beside_wall | "Name a square beside the wall, as in chill f1."
@@ -39,9 +27,10 @@ pub spec fn is_bare(night: Night, square: Square) -> Bool {
   night.ground[square] is :soil and not night.frost[square] and not night.strand.has(square)
 }
 
-pub fn Chill.new(garden: Garden, square: Square) -> Chill {
+pub fn Plot.chilled(garden: Garden, square: Square) -> Plot {
   claim if succeeds {
-    result.square == square
+    result.garden == garden
+      and result.chilled_at == square
       and differs_by_frost_at(garden.at_midnight(), Night.new(result.layout), square)
   }
 
@@ -60,31 +49,29 @@ pub fn Chill.new(garden: Garden, square: Square) -> Chill {
     == (board.is_beside_wall(square) and not is_bare(garden.at_midnight(), square))
 
   if not board.is_beside_wall(square) { fail Refusal.not_beside_wall }
-  unchilled = garden.at_midnight()
-  if unchilled.ground[square] is not :soil
-      or unchilled.frost[square]
-      or unchilled.lamb() == square {
+  unchilled = Plot.unchilled(garden)
+  var layout = copy unchilled.layout
+  if layout.ground[square] is not :soil or layout.frost[square] or layout.peg == square {
     fail Refusal.not_bare
   }
 
-  var frost = unchilled.frost
-  frost[square] = true
-  layout = Layout { ground: unchilled.ground, frost, peg: unchilled.lamb() }
-
-  chill = with_sure_way(square, layout, garden.almanac())
-  if slumber.would_win(Night.new(layout)) { fail Refusal.won_asleep }
-  chill
+  layout.frost[square] = true
+  midnight = Night.new(layout)
+  almanac = sure_way(midnight, unchilled.almanac) else fail Refusal.no_sure_way
+  if slumber.would_win(midnight) { fail Refusal.won_asleep }
+  Plot { garden, chilled_at: square, layout, almanac }
 }
 
 // The garden's own almanac comes first, since it may knit or wait, and the scout never does.
-fn with_sure_way(square: Square, layout: Layout, own_almanac: [Order]) -> Chill {
-  if check(square, layout, own_almanac) is some(chill) { return chill }
-  way = scout.find_way(Night.new(layout)) else fail Refusal.no_sure_way
-  check(square, layout, way) else panic("the scout's way outlasts the blizzard")
-}
+fn sure_way(midnight: Night, own_almanac: [Order]) -> List<Order>? {
+  proved require midnight.to_move is :lamb
+  claim if result is some(way) { blizzard.is_sure_to_win(midnight, way) }
 
-fn check(square: Square, layout: Layout, almanac: [Order]) -> Chill? {
-  if not blizzard.weathers(Night.new(layout), layout.frost, almanac) { return none }
+  if blizzard.weathers(midnight, midnight.frost, own_almanac) { return own_almanac }
+  way = try scout.find_way(midnight)
+  if not blizzard.weathers(midnight, midnight.frost, way) {
+    panic("the scout's way outlasts the blizzard")
+  }
 
-  Chill { square, layout, almanac }
+  way
 }

@@ -1,9 +1,8 @@
-import ./board { square_count }
 import ./fixtures { orders_in, plan_of, sample_gardens, square, wins_by_waiting }
 
 fn outcome(garden: Garden, at: Square) -> Text {
-  chill = Chill(garden, at) catch reason { return reason.name }
-  plan_of(chill.layout)
+  chilled = Plot.chilled(garden, at) catch reason { return reason.name }
+  plan_of(chilled.layout)
 }
 
 fn plan_at_midnight(garden: Garden) -> Text {
@@ -12,18 +11,21 @@ fn plan_at_midnight(garden: Garden) -> Text {
 }
 
 test "a chill keeps the garden's almanac only if that's still sure to win" {
-  expect Chill(:tended(:nursery_row), square("f1")).almanac == orders_in("e3 e1 s2 w4 n1")
-  expect Chill(:tended(:two_gates), square("a1")).almanac == orders_in("w3 z z z z k3 e3")
-  expect Chill(:tended(:nursery_row), square("a5")).almanac == orders_in("s3 e3 e3 n3 w5")
+  expect Plot.chilled(:tended(:nursery_row), square("f1")).almanac == orders_in("e3 e1 s2 w4 n1")
+  expect Plot.chilled(:tended(:two_gates), square("a1")).almanac == orders_in("w3 z z z z k3 e3")
+  expect Plot.chilled(:tended(:nursery_row), square("a5")).almanac == orders_in("s3 e3 e3 n3 w5")
 }
 
 test "a chill that leaves no sure way to win is refused" {
-  expect Chill(:tended(:nursery_row), square("f7")) fails :no_sure_way
+  expect Plot.chilled(:tended(:nursery_row), square("f7")) fails :no_sure_way
 }
 
 test "at least six of The Long Border's squares can be chilled" {
   set_time_limit(120s)
-  expect Chill(:tended(:long_border), square(each("b1", "g1", "h1", "i1", "j1", "a2"))) succeeds
+  expect Plot.chilled(
+    :tended(:long_border),
+    square(each("b1", "g1", "h1", "i1", "j1", "a2")),
+  ) succeeds
 }
 
 // This model shares nothing with the scout or the blizzard. It tries every move, knitting and

@@ -23,16 +23,16 @@ pub data Draft { layout: Layout, almanac: List<Order> }
 
 // Returns none if the lamb happened to shelter too little, as it mostly does.
 pub fn of(grade: Grade, edit rng: Rng) -> Draft? {
-  plot = bare_plot(grade, edit rng)
-  way = try ramble(plot, edit rng)
-  beds = try choose_beds(plot, way, grade.seedlings, edit rng)
-  var ground = plot.ground
+  bare = bare_layout(grade, edit rng)
+  way = try ramble(bare, edit rng)
+  beds = try choose_beds(bare, way, grade.seedlings, edit rng)
+  var ground = bare.ground
   for index, plant in rng.sample(Plant.all, beds.size) { ground[beds[index]] = :seedling(plant) }
-  Draft { layout: Layout { ..plot, ground }, almanac: way.runs }
+  Draft { layout: Layout { ..bare, ground }, almanac: way.runs }
 }
 
 // Places the frost, the stones and the peg.
-fn bare_plot(grade: Grade, edit rng: Rng) -> Layout {
+fn bare_layout(grade: Grade, edit rng: Rng) -> Layout {
   var ground = [Ground.soil; square_count], frost = [false; square_count]
   for square in rng.sample(beside_the_wall, grade.frosts) { frost[square] = true }
 
@@ -45,8 +45,8 @@ fn bare_plot(grade: Grade, edit rng: Rng) -> Layout {
 // Runs the lamb ahead of the blizzard. It mostly turns the same way, so that it tends to make a
 // loop, but not always, or too many gardens would share an almanac. Returns none if it's soon
 // stuck.
-fn ramble(plot: Layout, edit rng: Rng) -> Trail? {
-  var trail = Trail(Night.new(plot)), heading = rng.below(4)
+fn ramble(bare: Layout, edit rng: Rng) -> Trail? {
+  var trail = Trail(Night.new(bare)), heading = rng.below(4)
   var is_clockwise = rng.below(2) == 0
   for _ in 0..between(fewest_runs, most_runs, edit rng) {
     direction = Direction.all[heading]
@@ -68,8 +68,8 @@ fn ramble(plot: Layout, edit rng: Rng) -> Trail? {
 }
 
 // Chooses a square for each seedling. Enough to win are sheltered, and the rest may be anywhere.
-fn choose_beds(plot: Layout, way: Trail, seedlings: Size, edit rng: Rng) -> List<Square>? {
-  spreads = forecast.of(Night.new(plot))
+fn choose_beds(bare: Layout, way: Trail, seedlings: Size, edit rng: Rng) -> List<Square>? {
+  spreads = forecast.of(Night.new(bare))
   open = squares_where(
     square => spreads[square] is some(away)
       and away >= nearest_seedling

@@ -1,7 +1,6 @@
 // A sitting at the game: it takes the lines that the player types, and returns the lines to print.
 import ./blizzard
 import ./board { Square, square_count }
-import ./chill { Chill, Refusal, differs_by_frost_at }
 import ./commands { Order }
 import ./forecast
 import ./frost
@@ -11,10 +10,10 @@ import ./narration
 import ./night { Move, Night, is_allowed, is_lawful }
 import ./packet
 import ./paper
+import ./plot { Plot, Refusal, differs_by_frost_at }
 import ./promise
 import ./slumber { is_won_asleep }
 import ./sowing
-import ./winnable
 
 const screen_width = 80
 const no_such_garden = "Gardens are numbered 1 to 6. Type gardens to see them, or wild for more."
@@ -23,39 +22,25 @@ const you_can_sleep = "Enough are out of Frost's reach. You can sleep, save more
 
 pub type Reply = lines(List<Text>) | refused(List<Text>) | goodbye
 
-pub type Game { garden: Garden, chill: Chill? = none, night: Night, newest_frost: Square? = none }
+pub type Game { plot: Plot, night: Night, newest_frost: Square? = none }
   // Frost has always had its one answer by the time that the player is asked again.
   claim @night.to_move is :lamb
-  claim is_chill_of(@garden, @chill)
 
-// At midnight, a chilled garden differs from the unchilled one by that one square of frost alone.
-spec fn is_chill_of(garden: Garden, chill: Chill?) -> Bool {
-  some(chilled) = chill else return true
-  differs_by_frost_at(garden.at_midnight(), Night.new(chilled.layout), chilled.square)
-}
-
-pub fn Game.new(garden: Garden, chill: Chill? = none) -> Game {
-  proved require is_chill_of(garden, chill)
-
-  night = if chill is some(chilled) { Night.new(chilled.layout) } else { garden.at_midnight() }
-  Game { garden, chill, night }
-}
-
-fn Game.almanac(self) -> List<Order> {
-  if @chill is some(chill) { chill.almanac } else { @garden.almanac() }
-}
+pub fn Game.new(plot: Plot) -> Game { Game { plot, night: plot.at_midnight() } }
 
 spec fn midnight_of(game: Game) -> Night {
-  if game.chill is some(chill) { Night.new(chill.layout) } else { game.garden.at_midnight() }
+  if game.plot.chilled_at is none {
+    game.plot.garden.at_midnight()
+  } else {
+    Night.new(game.plot.layout)
+  }
 }
 
 // Chilled or not, the night that `again` starts is won by the way that `almanac` gives.
 pub proof fn every_game_can_be_won(game: Game) {
-  claim if midnight_of(game) returns midnight and game.almanac() returns orders {
-    blizzard.is_sure_to_win(midnight, orders)
+  claim if midnight_of(game) returns midnight {
+    blizzard.is_sure_to_win(midnight, game.plot.almanac)
   }
-
-  winnable.every_garden_can_be_won(game.garden)
 }
 
 pub fn Game.opening(self) -> List<Text> { rules() + @view([]) }
@@ -69,8 +54,7 @@ spec fn is_one_turn(before: Game, move: Move, after: Game) -> Bool {
     and after.newest_frost == frost.decide(moved, depth: 6).choice
     and is_lawful(moved, after.newest_frost)
     and after.night == moved.after_spread(after.newest_frost)
-    and after.garden == before.garden
-    and after.chill == before.chill
+    and after.plot == before.plot
 }
 
 // Only frost has changed, and it has only grown, by at most a square for each turn that has passed.
@@ -97,17 +81,17 @@ spec fn has_started(game: Game, reply: Reply) -> Bool {
 // It's midnight in the garden with this number, unchilled, or else there's no such garden.
 spec fn has_visited(game: Game, number: Int, reply: Reply) -> Bool {
   if not 1 <= number <= 6 { return reply is :refused(_) }
-  game.garden is :tended(tended)
+  game.plot.garden is :tended(tended)
     and Int(tended) == number - 1
-    and game.chill is none
+    and game.plot.chilled_at is none
     and has_started(game, reply)
 }
 
 spec fn has_visited_wild(game: Game, number: Int, reply: Reply) -> Bool {
   if not 1 <= number <= 999 { return reply is :refused(_) }
-  game.garden is :wild(opened)
+  game.plot.garden is :wild(opened)
     and opened == number
-    and game.chill is none
+    and game.plot.chilled_at is none
     and has_started(game, reply)
 }
 
@@ -145,8 +129,7 @@ pub fn Game.respond(edit self, line: Str) -> Reply {
   claim if asked is some(:sleep) {
     (result is :lines(_)) == not before.night.is_dawn()
       and @night.is_dawn()
-      and @garden == before.garden
-      and @chill == before.chill
+      and @plot == before.plot
       and has_lain_still(before.night, @night)
       and @night.is_won() == is_won_asleep(before.night)
   }
@@ -154,12 +137,10 @@ pub fn Game.respond(edit self, line: Str) -> Reply {
   // A lamb that's been told that it can sleep, and does, wins.
   claim if asked is some(:sleep) and before.prompt() == you_can_sleep { @night.is_won() }
 
-  claim if asked is some(:again) {
-    @garden == before.garden and @chill == before.chill and has_started(self, result)
-  }
+  claim if asked is some(:again) { @plot == before.plot and has_started(self, result) }
 
   claim if asked is some(:next) {
-    match before.garden {
+    match before.plot.garden {
       :tended(:long_border) => has_visited_wild(self, 1, result)
       :tended(tended) => has_visited(self, Int(tended) + 2, result)
       :wild(number) => has_visited_wild(self, number + 1, result)
@@ -172,11 +153,11 @@ pub fn Game.respond(edit self, line: Str) -> Reply {
 
   // A chill starts the same garden over, and whatever came before, only its own frost is added.
   claim if asked is some(:chill(some(square))) {
-    if Chill(before.garden, square) returns chill {
-      @garden == before.garden
-        and @chill == chill
+    if Plot.chilled(before.plot.garden, square) returns chilled {
+      @plot.garden == before.plot.garden
+        and @plot == chilled
         and has_started(self, result)
-        and differs_by_frost_at(before.garden.at_midnight(), @night, square)
+        and differs_by_frost_at(before.plot.garden.at_midnight(), @night, square)
         and not is_won_asleep(@night)
     } else {
       result is :refused(_)
@@ -191,10 +172,10 @@ pub fn Game.respond(edit self, line: Str) -> Reply {
     :sleep => @sleep()
     :look => :lines(@view([]))
     :help => :lines(rules())
-    :almanac => :lines(help.almanac(@almanac()))
-    :again => @visit(@garden, @chill)
+    :almanac => :lines(help.almanac(@plot.almanac))
+    :again => @start(@plot)
     :chill(square) => @chill_at(square else return refuse(Refusal.not_beside_wall.message))
-    :next => @visit(@garden.next() else return refuse(no_such_wild_garden))
+    :next => @visit(@plot.garden.next() else return refuse(no_such_wild_garden))
     :garden(number) => @visit(Garden.from_number(number) else return refuse(no_such_garden))
     :list_gardens => :lines(help.garden_list())
     :wild(number) => @visit(Garden.from_wild_number(number) else return refuse(no_such_wild_garden))
@@ -207,16 +188,16 @@ fn refuse(reason: Str) -> Reply { :refused(wrap(reason)) }
 fn wrap(text: Str) -> List<Text> { paper.paragraph("", text, screen_width) }
 
 // Starts a new night, with the lamb whole again.
-fn Game.visit(edit self, garden: Garden, chill: Chill? = none) -> Reply {
-  proved require is_chill_of(garden, chill)
-
-  self = Game.new(garden, chill)
+fn Game.start(edit self, plot: Plot) -> Reply {
+  self = Game.new(plot)
   :lines(@view([]))
 }
 
+fn Game.visit(edit self, garden: Garden) -> Reply { @start(Plot.unchilled(garden)) }
+
 fn Game.chill_at(edit self, square: Square) -> Reply {
-  chill = Chill(@garden, square) catch reason { return refuse(reason.message) }
-  @visit(@garden, chill)
+  chilled = Plot.chilled(@plot.garden, square) catch reason { return refuse(reason.message) }
+  @start(chilled)
 }
 
 fn rules() -> List<Text> { help.rules.lines().map(line => "{line}") }
@@ -233,7 +214,7 @@ fn Game.obey(edit self, order: Order) -> Reply {
 }
 
 fn Game.sleep(edit self) -> Reply {
-  claim result is :lines(_) and @night.is_dawn() and @garden == old @garden and @chill == old @chill
+  claim result is :lines(_) and @night.is_dawn() and @plot == old @plot
   claim has_lain_still(old @night, @night)
   claim if forecast.is_safe_to_sleep(old @night) { @night.is_won() }
   claim @night.is_won() == is_won_asleep(old @night)
@@ -266,11 +247,11 @@ fn Game.let_frost_answer(edit self, moved: Night) -> Text {
 // The packet, the news of the turn, and then what the player can do next.
 fn Game.view(self, news: [Text]) -> List<Text> {
   var lines: List<Text> = [""]
-  lines.append(packet.draw(@garden, @night, @newest_frost, @chill?.square))
+  lines.append(packet.draw(@plot, @night, @newest_frost))
   for item in news { lines.append(wrap(item)) }
   if @night.is_dawn() {
     lines.push("")
-    lines.append(sowing.instructions(@garden, @night, @chill?.square))
+    lines.append(sowing.instructions(@plot, @night))
   }
 
   lines.append(wrap(@prompt()))
@@ -281,7 +262,7 @@ fn Game.prompt(self) -> Text {
   claim if result == you_can_sleep { forecast.is_safe_to_sleep(@night) }
 
   if @night.is_won() {
-    has_next = @garden.next() is not none
+    has_next = @plot.garden.next() is not none
     return if has_next {
       "Type next for another garden, again, or quit."
     } else {

@@ -4,12 +4,12 @@
 pub type TestGame { game: Game }
 
 pub fn TestGame.new(garden: Garden = :tended(:nursery_row)) -> TestGame {
-  TestGame { game: Game.new(garden) }
+  TestGame { game: Game.new(Plot.unchilled(garden)) }
 }
 
 // Takes up a night that needn't have begun in this garden.
 pub fn TestGame.at(night: Night, garden: Garden = :tended(:nursery_row)) -> TestGame {
-  TestGame { game: Game { garden, night } }
+  TestGame { game: Game { plot: Plot.unchilled(garden), night } }
 }
 
 pub fn TestGame.night(self) -> Night { @game.night }

@@ -1,7 +1,7 @@
 // The gardens: six that were laid out by hand, from the easiest to the hardest, and the wild ones.
 import ./commands { Order }
 import ./grades { Grade, WildNumber }
-import ./layout
+import ./layout { Layout }
 import ./night { Distance, Night }
 import ./wild
 
@@ -94,23 +94,25 @@ fn Tended.plan(self) -> Str {
   }
 }
 
-pub fn Tended.at_midnight(self) -> Night {
-  Night.new(layout.parse(@plan()) catch e { panic("{@title} has a bad plan: {e}") })
+fn Tended.layout(self) -> Layout {
+  layout.parse(@plan()) catch e { panic("{@title} has a bad plan: {e}") }
 }
 
-pub fn Garden.at_midnight(self) -> Night {
+pub fn Tended.at_midnight(self) -> Night { Night.new(@layout()) }
+
+// Returns the layout and the almanac, which a wild garden works out together.
+pub fn Garden.lay_out(self) -> (Layout, List<Order>) {
   match self {
-    :tended(tended) => tended.at_midnight()
-    :wild(number) => Night.new(wild.lay_out(number).layout)
+    :tended(tended) => (tended.layout(), tended.almanac())
+    :wild(number) => {
+      laid = wild.lay_out(number)
+      (laid.layout, laid.almanac)
+    }
   }
 }
 
-pub fn Garden.almanac(self) -> List<Order> {
-  match self {
-    :tended(tended) => tended.almanac()
-    :wild(number) => wild.lay_out(number).almanac
-  }
-}
+// The claims compare each Plot with this, which is never chilled.
+pub fn Garden.at_midnight(self) -> Night { Night.new(@lay_out().0) }
 
 // The packet prints this beside the number.
 pub fn Garden.title(self) -> Text {

@@ -1,7 +1,7 @@
 import ./board
-import ./chill { Chill }
 import ./fixtures { after_turn, orders_in, sample_gardens, wins_by_waiting }
 import ./night { Move }
+import ./plot { Plot }
 
 // Plays the orders against the real Frost, and then waits for dawn.
 fn is_won_by(midnight: Night, orders: [Order]) -> Bool {
@@ -12,8 +12,8 @@ fn is_won_by(midnight: Night, orders: [Order]) -> Bool {
 
 test "the almanac's way beats Frost in each of the twelve sample gardens" {
   set_time_limit(120s)
-  garden = each(sample_gardens)
-  expect is_won_by(garden.at_midnight(), garden.almanac())
+  plot = Plot.unchilled(each(sample_gardens))
+  expect is_won_by(plot.at_midnight(), plot.almanac)
 }
 
 test "none of the twelve sample gardens is won by sleeping through the night" {
@@ -97,7 +97,7 @@ test "the almanac's way wins each chill of the sample gardens, whatever Frost do
   set_time_limit(120s)
   garden = each(sample_gardens)
   for square in 0..board.square_count {
-    chilled = Chill(garden, square) catch _ { continue }
+    chilled = Plot.chilled(garden, square) catch _ { continue }
     expect_sure_win(fixtures.plan_of(chilled.layout), chilled.almanac)
   }
 }

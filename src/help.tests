@@ -1,5 +1,5 @@
-import ./chill { Refusal }
 import ./commands { Command }
+import ./plot { Refusal }
 
 // These have no `else`, so a new command or refusal doesn't compile until it's given its words.
 fn entry_for(command: Command) -> Str {

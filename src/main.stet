@@ -2,6 +2,7 @@
 import cli
 import io
 import ./game { Game }
+import ./plot { Plot }
 
 // The Lamb and the Frost: unravel yourself round the seedlings, to keep them warm until dawn.
 data Options {}
@@ -9,7 +10,7 @@ data Options {}
 Options is cli.Cli
 
 fn play() {
-  var game = Game.new(:tended(:nursery_row)), input = io.stdin()
+  var game = Game.new(Plot.unchilled(:tended(:nursery_row))), input = io.stdin()
   for line in game.opening() { Console.print(line) }
   while input.read_line() is some(typed) {
     match game.respond(typed.utf8_lossy()) {

@@ -27,7 +27,7 @@ test "nothing is read after quit" with scenarios {
 test "each line is answered once and in order, however it ends" with scenarios {
   set_time_limit(120s)
   typed = ["baa", "", "e 9", "E", "look", "garden 4", "w 3", "help", "knit"]
-  var game = Game.new(:tended(:nursery_row)), expected = game.opening()
+  var game = Game.new(Plot.unchilled(:tended(:nursery_row))), expected = game.opening()
   for line in typed {
     match game.respond(line) {
       :lines(lines) | :refused(lines) => expected.append(lines)

@@ -1,25 +1,20 @@
 // Prints a turn: the garden as the back of a seed packet, and the lamb beside it.
 import ./board { Square, square_count }
 import ./forecast { Forecast }
-import ./gardens { Garden }
 import ./night { Night, dash, turns_in_a_night }
 import ./paper
 import ./plants { Plant }
+import ./plot { Plot }
 import ./portrait
 
 const width = 41
 
 // `newest_frost` is the square that Frost has just taken.
-pub fn draw(
-  garden: Garden,
-  night: Night,
-  newest_frost: Square?,
-  chilled_at: Square? = none,
-) -> List<Text> {
+pub fn draw(plot: Plot, night: Night, newest_frost: Square?) -> List<Text> {
   spreads = forecast.of(night)
   var lines: List<Text> = [
-    paper.justify(garden.title().upper_ascii(), "No. {garden.number()}", width),
-    if chilled_at is some(square) { "Chilled at {board.name(square)}." } else { garden.blurb() },
+    paper.justify(plot.garden.title().upper_ascii(), "No. {plot.garden.number()}", width),
+    plot.blurb(),
   ]
   lines.append(sowing_plan(night, spreads, newest_frost))
   goal = "save {night.survivors_needed()} of {night.seedlings()}"

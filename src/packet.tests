@@ -1,4 +1,5 @@
 import ./fixtures { night_after, night_from_picks, night_in, square }
+import ./gardens { Garden }
 import ./night { Move, Stitches }
 
 test "the plan shows the strand, the frost, and what's sheltered" {
@@ -27,12 +28,13 @@ test "the contents say how near Frost is to each seedling" {
 }
 
 test "a turn fits in 80 columns" (garden: Garden, picks: List<(u8, u8)>) {
-  expect draw(garden, night_from_picks(picks), none).all(line => line.char_count() <= 80)
+  page = draw(Plot.unchilled(garden), night_from_picks(picks), none)
+  expect page.all(line => line.char_count() <= 80)
 }
 
 test "the panel shows the lamb at its real size" {
   stitches = each(1..=24)
-  page = draw(:tended(:nursery_row), fixtures.night_with(stitches), none)
+  page = draw(Plot.unchilled(:tended(:nursery_row)), fixtures.night_with(stitches), none)
   for index, row in portrait.draw(stitches) {
     expect page[3 + index].ends_with(if row.is_empty() { "│" } else { "│  {row}" })
   }

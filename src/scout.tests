@@ -1,4 +1,5 @@
 import ./fixtures { night_in, orders_in }
+import ./plot { Plot }
 
 test "the way has as few runs as it can" {
   expect find_way(night_in("*....P\n####.\n@....")) == orders_in("e3 e1 n2")
@@ -21,5 +22,5 @@ test "where the almanac only runs, the scout finds a sure way that is at least a
   midnight = garden.at_midnight()
   orders = find_way(midnight) else panic("there's a way")
   expect blizzard.weathers(midnight, midnight.frost, orders)
-  expect orders.size <= garden.almanac().size
+  expect orders.size <= Plot.unchilled(garden).almanac.size
 }

@@ -1,19 +1,17 @@
 // The sowing instructions that close a night: what grew, and what it cost.
-import ./board { Square, square_count }
-import ./gardens { Garden }
+import ./board { square_count }
 import ./night { Night, Stitches, fleece }
 import ./paper
 import ./plants { Plant }
+import ./plot { Plot }
 import ./portrait
 
 const width = 72
 
-pub fn instructions(garden: Garden, night: Night, chilled_at: Square? = none) -> List<Text> {
+pub fn instructions(plot: Plot, night: Night) -> List<Text> {
   require night.is_dawn()
 
-  var name = garden.full_name()
-  if chilled_at is some(square) { name.add(", chilled at {board.name(square)}") }
-  var lines: List<Text> = [paper.justify("SOWING INSTRUCTIONS", name, width), ""]
+  var lines: List<Text> = [paper.justify("SOWING INSTRUCTIONS", plot.full_name(), width), ""]
   lines.push(paper.heading("WHAT GREW", "{night.survivors()} of {night.seedlings()}", width))
   for plant in plants_in(night, is_frozen: false) {
     lines.append(entry(plant.title(), harvest(plant)))

@@ -3,7 +3,8 @@ import ./night { Move }
 
 fn words_at_dawn(start: Night) -> Text {
   night = night_after(start, List.filled(start.turns_left, Move.wait))
-  instructions(:tended(:nursery_row), night).join(" ").replace("│", "").words().list().join(" ")
+  page = instructions(Plot.unchilled(:tended(:nursery_row)), night)
+  page.join(" ").replace("│", "").words().list().join(" ")
 }
 
 fn closing_words(plan: Str, first_move: Move) -> Text {

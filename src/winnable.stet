@@ -2,6 +2,7 @@
 // src/blizzard.stet.
 import ./blizzard { is_sure_to_win, weathers }
 import ./gardens { Garden, Tended }
+import ./night { Night }
 
 pub proof fn every_tended_garden_can_be_won(garden: Tended) {
   claim is_sure_to_win(garden.at_midnight(), garden.almanac())
@@ -15,9 +16,7 @@ pub proof fn every_tended_garden_can_be_won(garden: Tended) {
 // A wild garden is checked as it's laid out, and its type's claim carries that here. Nothing proves
 // that a draft ever passes, so the tests lay out all 999.
 pub proof fn every_garden_can_be_won(garden: Garden) {
-  claim if garden.at_midnight() returns midnight and garden.almanac() returns orders {
-    is_sure_to_win(midnight, orders)
-  }
+  claim if garden.lay_out() returns (layout, almanac) { is_sure_to_win(Night.new(layout), almanac) }
 
   if garden is :tended(tended) { every_tended_garden_can_be_won(tended) }
 }

@@ -3,6 +3,7 @@ import ../commands { Order }
 import ../fixtures
 import ../game { TestGame }
 import ../gardens { Garden }
+import ../plot { Plot }
 
 test "the rules that open the game fit in 80 columns" { _ = TestGame().opening() }
 
@@ -51,7 +52,7 @@ fn stages_of(garden: Garden, way: [Order]) -> List<TestGame> {
 test "the reply to any command, at any stage of a night won or lost, fits in 80 columns" {
   set_time_limit(120s)
   garden = each(fixtures.sample_gardens)
-  stages = stages_of(garden, each(garden.almanac(), []))
+  stages = stages_of(garden, each(Plot.unchilled(garden).almanac, []))
   expect stages[stages.size - 1].night().is_dawn()
   for stage in stages {
     for word in "n e s w knit wait sleep look help almanac again next garden wild quit baa".words() {
