@@ -5,11 +5,11 @@ part of plot
 import ./scout
 import ./slumber { is_won_asleep }
 
-pub table Refusal | message: Str {
-  not_beside_wall | "Name a square beside the wall, as in chill f1."
-  not_bare        | "That square isn't bare at midnight."
-  no_sure_way     | "The almanac knows no sure way to win with frost there. Try another square."
-  won_asleep      | "You could sleep all night and win with frost there. Try another square."
+pub table ChillRefusal | message: Str {
+  not_beside_wall      | "Name a square beside the wall, as in chill f1."
+  not_bare             | "That square isn't bare at midnight."
+  no_sure_way          | "The almanac knows no sure way to win with frost there. Try another square."
+  won_asleep           | "You could sleep all night and win with frost there. Try another square."
 }
 
 // The two nights differ by frost on this square, and by nothing else.
@@ -39,26 +39,27 @@ pub fn Plot.chilled(garden: Garden, square: Square) -> Plot {
 
   // Sleeping is only given as the reason if it would win.
   claim every chilled: Night {
-    if fails Refusal.won_asleep and differs_by_frost_at(garden.at_midnight(), chilled, square) {
+    if fails ChillRefusal.won_asleep
+        and differs_by_frost_at(garden.at_midnight(), chilled, square) {
       is_won_asleep(chilled)
     }
   }
 
-  claim (fails Refusal.not_beside_wall) == not board.is_beside_wall(square)
-  claim (fails Refusal.not_bare)
+  claim (fails ChillRefusal.not_beside_wall) == not board.is_beside_wall(square)
+  claim (fails ChillRefusal.not_bare)
     == (board.is_beside_wall(square) and not is_bare(garden.at_midnight(), square))
 
-  if not board.is_beside_wall(square) { fail Refusal.not_beside_wall }
+  if not board.is_beside_wall(square) { fail ChillRefusal.not_beside_wall }
   unchilled = Plot.unchilled(garden)
   var layout = copy unchilled.layout
   if layout.ground[square] is not :soil or layout.frost[square] or layout.peg == square {
-    fail Refusal.not_bare
+    fail ChillRefusal.not_bare
   }
 
   layout.frost[square] = true
   midnight = Night.new(layout)
-  almanac = sure_way(midnight, unchilled.almanac) else fail Refusal.no_sure_way
-  if slumber.would_win(midnight) { fail Refusal.won_asleep }
+  almanac = sure_way(midnight, unchilled.almanac) else fail ChillRefusal.no_sure_way
+  if slumber.would_win(midnight) { fail ChillRefusal.won_asleep }
   Plot { garden, chilled_at: square, layout, almanac }
 }
 

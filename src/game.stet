@@ -10,7 +10,7 @@ import ./narration
 import ./night { Move, Night, is_allowed, is_lawful }
 import ./packet
 import ./paper
-import ./plot { Plot, Refusal, differs_by_frost_at }
+import ./plot { ChillRefusal, Plot, differs_by_frost_at }
 import ./promise
 import ./slumber { is_won_asleep }
 import ./sowing
@@ -174,7 +174,7 @@ pub fn Game.respond(edit self, line: Str) -> Reply {
     :help => :lines(rules())
     :almanac => :lines(help.almanac(@plot.almanac))
     :again => @start(@plot)
-    :chill(square) => @chill_at(square else return refuse(Refusal.not_beside_wall.message))
+    :chill(square) => @chill_at(square else return refuse(ChillRefusal.not_beside_wall.message))
     :next => @visit(@plot.garden.next() else return refuse(no_such_wild_garden))
     :garden(number) => @visit(Garden.from_number(number) else return refuse(no_such_garden))
     :list_gardens => :lines(help.garden_list())

@@ -1,5 +1,5 @@
 import ./commands { Command }
-import ./plot { Refusal }
+import ./plot { ChillRefusal }
 
 // These have no `else`, so a new command or refusal doesn't compile until it's given its words.
 fn entry_for(command: Command) -> Str {
@@ -20,7 +20,7 @@ fn entry_for(command: Command) -> Str {
   }
 }
 
-fn warning_of(refusal: Refusal) -> Str {
+fn warning_of(refusal: ChillRefusal) -> Str {
   match refusal {
     :not_beside_wall => "beside the wall"
     :not_bare => "on a bare square"
@@ -35,5 +35,5 @@ test "the rules list every command" (command: Command) {
 }
 
 test "the rules warn of every reason for refusing a chill" {
-  expect rules.contains(warning_of(each(Refusal.all)))
+  expect rules.contains(warning_of(each(ChillRefusal.all)))
 }
