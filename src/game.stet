@@ -1,4 +1,6 @@
 // A sitting at the game: it takes the lines that the player types, and returns the lines to print.
+part game/printing
+
 import ./blizzard
 import ./board { Square, square_count }
 import ./commands { Order }
@@ -8,17 +10,12 @@ import ./gardens { Garden }
 import ./help
 import ./narration
 import ./night { Move, Night, is_allowed, is_lawful }
-import ./packet
-import ./paper
 import ./plot { ChillRefusal, Plot, differs_by_frost_at }
 import ./promise
 import ./slumber { is_won_asleep }
-import ./sowing
 
-const screen_width = 80
 const no_such_garden = "Gardens are numbered 1 to 6. Type gardens to see them, or wild for more."
 const no_such_wild_garden = "Wild gardens are numbered 1 to 999."
-const you_can_sleep = "Enough are out of Frost's reach. You can sleep, save more, or dare to knit."
 
 pub type Reply = lines(List<Text>) | refused(List<Text>) | goodbye
 
@@ -42,8 +39,6 @@ pub proof fn every_game_can_be_won(game: Game) {
     blizzard.is_sure_to_win(midnight, game.plot.almanac)
   }
 }
-
-pub fn Game.opening(self) -> List<Text> { rules() + @view([]) }
 
 // The lamb has made this move and no other. Frost has then made one lawful spread, which is the one
 // that it chooses by looking three turns ahead.
@@ -184,9 +179,6 @@ pub fn Game.respond(edit self, line: Str) -> Reply {
   }
 }
 
-fn refuse(reason: Str) -> Reply { :refused(wrap(reason)) }
-fn wrap(text: Str) -> List<Text> { paper.paragraph("", text, screen_width) }
-
 // Starts a new night, with the lamb whole again.
 fn Game.start(edit self, plot: Plot) -> Reply {
   self = Game.new(plot)
@@ -199,8 +191,6 @@ fn Game.chill_at(edit self, square: Square) -> Reply {
   chilled = Plot.chilled(@plot.garden, square) catch reason { return refuse(reason.message) }
   @start(chilled)
 }
-
-fn rules() -> List<Text> { help.rules.lines().map(line => "{line}") }
 
 fn Game.obey(edit self, order: Order) -> Reply {
   proved require not @night.is_dawn()
@@ -242,41 +232,4 @@ fn Game.let_frost_answer(edit self, moved: Night) -> Text {
   @night = moved.after_spread(decision.choice)
   @newest_frost = decision.choice
   narration.frosts_move(decision, moved)
-}
-
-// The packet, the news of the turn, and then what the player can do next.
-fn Game.view(self, news: [Text]) -> List<Text> {
-  var lines: List<Text> = [""]
-  lines.append(packet.draw(@plot, @night, @newest_frost))
-  for item in news { lines.append(wrap(item)) }
-  if @night.is_dawn() {
-    lines.push("")
-    lines.append(sowing.instructions(@plot, @night))
-  }
-
-  lines.append(wrap(@prompt()))
-  lines
-}
-
-fn Game.prompt(self) -> Text {
-  claim if result == you_can_sleep { forecast.is_safe_to_sleep(@night) }
-
-  if @night.is_won() {
-    has_next = @plot.garden.next() is not none
-    return if has_next {
-      "Type next for another garden, again, or quit."
-    } else {
-      "That was the last garden. Type again, gardens or quit."
-    }
-  }
-
-  if @night.is_dawn() {
-    "Type again to try once more, almanac for a way to win, gardens, or quit."
-  } else if @night.survivors() < @night.survivors_needed() {
-    "Too many have frozen to win. Save what you can, or type again."
-  } else if forecast.is_safe_to_sleep(@night) {
-    you_can_sleep
-  } else {
-    "Which way? (n, e, s, w, knit, wait, help)"
-  }
 }
